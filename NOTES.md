@@ -1,0 +1,18 @@
+# Notes
+
+## Open questions about the spec
+- **Who keeps the table of severities, and who gives out tokens?** The spec doesn't say. Here an administrator does both, and can't see or change a case. Supervisors do neither, since they could then set their own caps, or verify under a second name.
+- **Is one account one person?** The service has to trust that it is. If the administrator gives somebody two accounts, they can extend with one and verify with the other.
+- **What is the cap a cap on?** Here it's the total number of days that all of a case's extensions may add.
+- **Does a change to the table reach cases already cited?** Here it doesn't. A case keeps the days and the cap that it was cited with.
+- **Is a case overdue while its repair waits for reinspection?** Here it is, since an upload doesn't move the deadline.
+- **What if every inspector and supervisor has extended a case?** Then nobody can verify it until somebody else joins the staff. There's no override.
+- **Can a mistaken citation be withdrawn, or a case follow a sale?** The spec has neither, so a case keeps its owner, and ends only in a certificate.
+
+## Rules that must always hold
+1. My deadline is the one that the office's table gave on the day I was cited, plus the extensions I was granted.
+2. No series of extensions carries a case past its cap.
+3. A certificate issues only when a repair is verified by an inspector or a supervisor who granted none of that case's extensions.
+4. Uploading a repair never closes a case or moves its deadline.
+5. No other owner can see or change my cases.
+6. What the office has put on record stays there: no case, extension, repair or certificate is lost or rewritten.
