@@ -1,0 +1,31 @@
+// The routes for the office's table of severities.
+import json { Json }
+import server/http { Request, Response, Staff }
+import server/verbs { Verbs }
+import ./severity { Days, SeverityName, Terms }
+import ./state { database }
+
+pub fn add_routes(edit router: http.Router<Text>) { router.write("PUT /severities/:name", set) }
+
+data NewTerms is Json { correction_days: Days, extension_cap_days: Days }
+data SeverityView is Json { name: Text, correction_days: Int, extension_cap_days: Int }
+
+fn view(name: Str, terms: Terms) -> SeverityView {
+  SeverityView {
+    name,
+    correction_days: terms.correction_days,
+    extension_cap_days: terms.extension_cap_days,
+  }
+}
+
+fn set(caller: Staff<Text>, request: Request, name: SeverityName, new: NewTerms) -> Response {
+  database.write(request, caller, (state, _) => {
+    terms = Terms {
+      correction_days: new.correction_days,
+      extension_cap_days: new.extension_cap_days,
+    }
+
+    state.severities.put(name, terms)
+    http.json_of(200, view(name, terms))
+  })
+}
