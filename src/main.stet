@@ -1,5 +1,6 @@
 // A service that follows building violations from citation to certificate.
 
+import codec
 import cores
 import keys { Key, Keys }
 import settings
@@ -8,10 +9,12 @@ import server/auth
 import server/config
 import server/http
 import server/saved_state
+import ./person_routes
 import ./severity_routes
 import ./state { administrator_role, database }
 
 fn add_routes(edit router: http.Router<Text>) {
+  person_routes.add_routes(edit router)
   severity_routes.add_routes(edit router)
   router.health("/healthz", () => true)
 }
@@ -21,7 +24,13 @@ fn sign_in(administrator_key: Key, request: http.SignInRequest) -> auth.SignIn<T
     return auth.key_unavailable(e)
   }
 
-  auth.by_proof(administrator, administrator_role)
+  if administrator is not none { return auth.by_proof(administrator, administrator_role) }
+
+  auth.by_hash(request.bearer(), hash => {
+    (id, _) =
+      database.state().people.find(it => it.token_hash, codec.hex(hash)) else return :unknown
+    :found(id, 0)
+  })
 }
 
 fn read_administrator_key() -> Key {

@@ -12,6 +12,14 @@ fn administrator() -> TestClient {
   as_user("administrator").with_header("authorization", "Bearer {administrator_token}")
 }
 
+fn new_person(id: Str, role: Str) -> Text {
+  json.object().put("id", id).put("name", "Mx {id}").put("role", role).finish()
+}
+
+fn add_person(id: Str, role: Str) -> TestClient {
+  as_user(id).with_login(administrator().post("/people", new_person(id, role)))
+}
+
 fn terms(correction_days: Int, extension_cap_days: Int) -> Text {
   json.object()
     .put("correction_days", correction_days)
@@ -26,6 +34,10 @@ test "only the administrator sets a severity" with scenarios {
     guesser = anonymous().with_header("authorization", "Bearer [REDACTED]")
     expect anonymous().put("/severities/minor", terms(90, 60)).status() == 401
     expect guesser.put("/severities/minor", terms(90, 60)).status() == 401
+    for role in ["inspector", "supervisor", "owner"] {
+      expect add_person(role, role).put("/severities/minor", terms(90, 60)).status() == 403
+    }
+
     expect administrator().put("/severities/minor", terms(90, 60)).body
       == `{"name":"minor","correction_days":90,"extension_cap_days":60}`
   })
@@ -37,5 +49,64 @@ test "a severity's days are from none to ten years" with scenarios {
       expect administrator().put("/severities/minor", terms(days, 5)).status() == status
       expect administrator().put("/severities/minor", terms(5, days)).status() == status
     }
+  })
+}
+
+// ## People
+
+test "a token signs in its person until it's replaced or revoked" with scenarios {
+  with_server(() => {
+    first = add_person("ian", "inspector")
+    expect first.get("/me").body
+      == `{"id":"ian","name":"Mx ian","role":"inspector","can_sign_in":true}`
+
+    second = as_user("ian").with_login(administrator().post("/people/ian/token", ""))
+    expect first.get("/me").status() == 401
+    expect second.get("/me").text_at("id") == "ian"
+
+    expect administrator().delete("/people/ian/token").status() == 204
+    expect second.get("/me").status() == 401
+    expect administrator().get("/people").json_at("people.0.can_sign_in") == "false"
+    expect administrator().post("/people/nobody/token", "").status() == 404
+  })
+}
+
+test "an id belongs to one person, and is never the administrator's" with scenarios {
+  with_server(() => {
+    _ = add_person("ian", "inspector")
+    for (id, status) in [("ian", 409), ("Ian", 400), ("ADMIN_TOKEN", 400), ("", 400)] {
+      expect administrator().post("/people", new_person(id, "owner")).status() == status
+    }
+  })
+}
+
+test "a supervisor can't make a second account, or take over another's" with scenarios {
+  with_server(() => {
+    (sue, _) = (add_person("sue", "supervisor"), add_person("ian", "inspector"))
+    expect sue.post("/people", new_person("sue2", "inspector")).status() == 403
+    expect sue.post("/people/ian/token", "").status() == 403
+    expect sue.delete("/people/ian/token").status() == 403
+    expect sue.put("/people/sue/role", `{"role":"inspector"}`).status() == 403
+  })
+}
+
+test "a role changes only within the staff" with scenarios {
+  with_server(() => {
+    (ian, _) = (add_person("ian", "inspector"), add_person("olga", "owner"))
+    expect administrator().put("/people/ian/role", `{"role":"supervisor"}`).status() == 200
+    expect ian.get("/me").text_at("role") == "supervisor"
+    expect administrator().put("/people/ian/role", `{"role":"owner"}`).status() == 409
+    expect administrator().put("/people/olga/role", `{"role":"inspector"}`).status() == 409
+  })
+}
+
+test "staff see the list of people, and owners don't" with scenarios {
+  with_server(() => {
+    (ian, olga) = (add_person("ian", "inspector"), add_person("olga", "owner"))
+    first = ian.get("/people?limit=1")
+    second = ian.get("/people?limit=1&from={first.text_at("next")}")
+    expect first.text_at("people.0.id") == "ian" and second.text_at("people.0.id") == "olga"
+    expect second.json_at("next") == "null"
+    expect olga.get("/people").status() == 403
   })
 }

@@ -1,20 +1,48 @@
 // The stored data, and the rules that every change to it has to follow.
+import error
 import server/saved_state { Tx }
 import server/store
+import ./person { Person, Role }
 import ./severity { Terms }
 
-// The role that signing in gives the administrator.
+// The role that signing in gives the administrator. Everyone else gets 0, and has a Role in
+// `people`.
 pub const administrator_role = 1
 
-pub type State { pub severities: store.Table<Text, Terms> = store.Table() }  // by name
+pub data PersonIndexes { token_hash: store.Index<Text> }
+
+pub PersonIndexes is store.Indexes<Text, Person> {
+  fn add_keys(edit self, _id: Text, person: Person) {
+    if person.token_hash is some(hash) { @token_hash.add_unique(hash) }
+  }
+}
+
+pub type State {
+  pub severities: store.Table<Text, Terms> = store.Table(),                              // by name
+  pub people: store.Table<Text, Person, store.InMemory, PersonIndexes> = store.Table(),  // by id
+}
+
 pub State is store.Tables
 
 pub const database = saved_state.Database<State>.new()
 
+pub fn State.role_of(self, person_id: Str) -> Role? {
+  // The rules and the routes both call this, so only this claim would notice a mistake in it.
+  claim result == @people.row(person_id)?.role
+
+  @people.get(person_id)?.role
+}
+
 pub State is saved_state.Stored {
+  // A token that's revoked while its request is running can't save anything.
+  fn check_caller(self, user: saved_state.AppUser, _now: Moment) {
+    hash = user.key_hash else return
+    if @people.get(user.id)?.token_hash != hash { fail error.new(401, code: "token_revoked") }
+  }
+
   // These run after every change, whichever route made it. If one is broken, nothing is saved.
   fn rules(before: State, after: State, edit tx: Tx) {
-    State { severities } = after  // A new table won't compile until it's listed here.
+    State { severities, people } = after  // A new table won't compile until it's listed here.
     is_administrator = tx.role >= administrator_role
 
     kept_table = tx.keeps_rule(
@@ -22,5 +50,20 @@ pub State is saved_state.Stored {
       severities.all_changes(before.severities, (_, _, _) => is_administrator),
     )
     proved require kept_table
+
+    kept_people = tx.keeps_rule(
+      "only the administrator changes people",
+      people.all_changes(before.people, (_, _, _) => is_administrator),
+    )
+    proved require kept_people
+
+    // Cases name people by their ids, so an id mustn't pass to someone else.
+    kept_sides = tx.keeps_rule(
+      "an owner stays an owner, and staff stay staff",
+      people.all_changes(before.people, (_, was, now) => {
+        was is none or now?.role.is_staff == was?.role.is_staff
+      }),
+    )
+    proved require kept_sides
   }
 }

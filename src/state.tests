@@ -19,3 +19,31 @@ test "only the administrator changes the table of severities" {
   expect broken_rule("sue", State {}, state => state.severities.put("a", hazardous))
     == "only the administrator changes the table of severities"
 }
+
+fn State.set_role(edit self, id: Str, role: Role) {
+  @people.put(id, Person { name: "somebody", role, token_hash: none })
+}
+
+fn office() -> State {
+  var state = State {}
+  state.severities.put("hazardous", hazardous)
+  state.set_role("ian", :inspector)
+  state.set_role("sue", :supervisor)
+  state.set_role("olga", :owner)
+  state.set_role("otto", :owner)
+  state
+}
+
+test "only the administrator changes people" {
+  expect broken_rule(administrator, office(), state => state.set_role("new", :inspector)) is none
+  expect broken_rule("sue", office(), state => state.set_role("new", :inspector))
+    == "only the administrator changes people"
+}
+
+test "an owner stays an owner, and staff stay staff" {
+  rule = "an owner stays an owner, and staff stay staff"
+  expect broken_rule(administrator, office(), state => state.set_role("ian", :supervisor)) is none
+  expect broken_rule(administrator, office(), state => state.set_role("ian", :owner)) == rule
+  expect broken_rule(administrator, office(), state => state.set_role("olga", :inspector)) == rule
+  expect broken_rule(administrator, office(), state => state.people.remove("ian")) == rule
+}
