@@ -52,6 +52,20 @@ test "a severity's days are from none to ten years" with scenarios {
   })
 }
 
+test "everyone reads the table, and only the administrator removes a row" with scenarios {
+  with_server(() => {
+    (sue, olga) = (add_person("sue", "supervisor"), add_person("olga", "owner"))
+    expect olga.get("/severities").int_at("severities.size") == 0
+    expect administrator().put("/severities/minor", terms(90, 60)).status() == 200
+    expect olga.get("/severities").int_at("severities.0.extension_cap_days") == 60
+
+    expect sue.delete("/severities/minor").status() == 403
+    expect administrator().delete("/severities/minor").status() == 204
+    expect administrator().delete("/severities/minor").status() == 404
+    expect olga.get("/severities").int_at("severities.size") == 0
+  })
+}
+
 // ## People
 
 test "a token signs in its person until it's replaced or revoked" with scenarios {

@@ -1,11 +1,16 @@
 // The routes for the office's table of severities.
+import error
 import json { Json }
-import server/http { Request, Response, Staff }
+import server/http { Request, Response, SignedIn, Staff }
 import server/verbs { Verbs }
 import ./severity { Days, SeverityName, Terms }
 import ./state { database }
 
-pub fn add_routes(edit router: http.Router<Text>) { router.write("PUT /severities/:name", set) }
+pub fn add_routes(edit router: http.Router<Text>) {
+  router.read("GET /severities", list)
+  router.write("PUT /severities/:name", set)
+  router.write("DELETE /severities/:name", remove)
+}
 
 data NewTerms is Json { correction_days: Days, extension_cap_days: Days }
 data SeverityView is Json { name: Text, correction_days: Int, extension_cap_days: Int }
@@ -18,6 +23,14 @@ fn view(name: Str, terms: Terms) -> SeverityView {
   }
 }
 
+data SeverityList is Json { severities: List<SeverityView> }
+
+fn list(_: SignedIn<Text>, request: Request) -> SeverityList {
+  database.read(request, state => {
+    SeverityList { severities: state.severities.all().map(row => view(row.key(), row.value())) }
+  })
+}
+
 fn set(caller: Staff<Text>, request: Request, name: SeverityName, new: NewTerms) -> Response {
   database.write(request, caller, (state, _) => {
     terms = Terms {
@@ -27,5 +40,13 @@ fn set(caller: Staff<Text>, request: Request, name: SeverityName, new: NewTerms)
 
     state.severities.put(name, terms)
     http.json_of(200, view(name, terms))
+  })
+}
+
+fn remove(caller: Staff<Text>, request: Request, name: SeverityName) -> Response {
+  database.write(request, caller, (state, _) => {
+    if not state.severities.has(name) { fail error.not_found() }
+    state.severities.remove(name)
+    http.empty(204)
   })
 }
