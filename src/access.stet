@@ -1,14 +1,18 @@
 // Who may do what. Handlers ask here, and don't test the caller themselves.
 import error
 import server/http
+import server/private_rows { Private }
 import server/saved_state { Tx }
 import ./person { Role }
 import ./state { administrator_role, State }
+import ./violation { Case }
 
 // Who is asking. The administrator isn't one of the office's people, and so has no `role`.
 pub check Viewer { pub readonly id: Text, role: Role?, is_administrator: Bool }
 
 pub fn viewer_for(state: State, caller: http.SignedIn<Text>) -> Viewer {
+  claim result.id == caller.id and result.role == state.role_of(caller.id)
+
   Viewer {
     id: caller.id,
     role: state.role_of(caller.id),
@@ -18,6 +22,8 @@ pub fn viewer_for(state: State, caller: http.SignedIn<Text>) -> Viewer {
 
 // Who a change is for. Use this inside a change, so that a proof of the rules knows it too.
 pub fn writer_for(state: State, tx: Tx) -> Viewer {
+  claim result.id == tx.user_id and result.role == state.role_of(tx.user_id)
+
   Viewer {
     id: tx.user_id,
     role: state.role_of(tx.user_id),
@@ -25,16 +31,31 @@ pub fn writer_for(state: State, tx: Tx) -> Viewer {
   }
 }
 
-pub type Action = see_people
+pub type Action = see_people | see_every_case | cite
 
 table may(role: Role?, is_administrator: Bool, action: Action) -> Bool {
-  _                                     | true | :see_people => true
-  some(:inspector) or some(:supervisor) | _    | :see_people => true
-  _                                     | _    | _           => false
+  _                                     | true | :see_people                    => true
+  some(:inspector)                      | _    | :cite                          => true
+  some(:inspector) or some(:supervisor) | _    | :see_people or :see_every_case => true
+  _                                     | _    | _                              => false
 }
 
 pub fn Viewer.permit(self, action: Action) {
   if not may(@role, @is_administrator, action) {
     fail error.forbidden("your role may not do that", code: "not_allowed")
   }
+}
+
+// Returns none if the viewer may not see this case.
+pub fn read_case(viewer: Viewer, stored: Private<Case>) -> Case? {
+  claim (result is not none)
+    == (viewer.role == :inspector or viewer.role == :supervisor or viewer.id == stored.owner)
+
+  sees_all = may(viewer.role, viewer.is_administrator, :see_every_case)
+  stored.read(private_rows.read_as(if sees_all { stored.owner } else { viewer.id }))
+}
+
+// Another owner's case gets 404, as if it didn't exist.
+pub fn case(state: State, viewer: Viewer, id: Str) -> Case {
+  error.found(read_case(viewer, error.found(state.cases.get(id))))
 }

@@ -8,12 +8,20 @@ import system
 import server/auth
 import server/config
 import server/http
+import server/private_rows
 import server/saved_state
+import ./access
+import ./calendar
+import ./case_routes
 import ./person_routes
 import ./severity_routes
 import ./state { administrator_role, database }
 
+// A route can look inside a stored case only through `access.read_case`.
+claim never uses private_rows.read_as except [access.read_case, state.State.rules]
+
 fn add_routes(edit router: http.Router<Text>) {
+  case_routes.add_routes(edit router)
   person_routes.add_routes(edit router)
   severity_routes.add_routes(edit router)
   router.health("/healthz", () => true)
@@ -47,6 +55,7 @@ fn main() {
   host = settings.host("HOST") else "127.0.0.1"
   port = settings.port("PORT") else 8080
   administrator_key = read_administrator_key()
+  office_calendar = calendar.from_settings()
   http_config = http.Config {
     max_body: 65_536,
     staff_role: administrator_role,
@@ -55,7 +64,7 @@ fn main() {
 
   // Check the settings first, since opening the data may upgrade it, and that can't be undone.
   http_config.validate(host)
-  with saved_state.Store = database.open() {
+  with saved_state.Store = database.open(), settings.Given = settings.give(office_calendar) {
     cores.each(config.core_count(port), _ => {
       http.serve(
         host,

@@ -1,11 +1,15 @@
 // These tests run the real server on a simulated network, disk and clock.
 import json
-import server/scenarios { TestClient, anonymous, as_user }
+import server/scenarios { TestClient, Reply, anonymous, as_user, day, hour, wait }
 
 const administrator_token = "the-administrators-own-token"
 
 fn with_server(scene: fn()) {
   scenarios.run(main, settings: ["ADMIN_TOKEN={administrator_token}"], scene)
+}
+
+fn with_server_in(zone: Str, scene: fn()) {
+  scenarios.run(main, settings: ["ADMIN_TOKEN={administrator_token}", "TIME_ZONE={zone}"], scene)
 }
 
 fn administrator() -> TestClient {
@@ -122,5 +126,80 @@ test "staff see the list of people, and owners don't" with scenarios {
     expect first.text_at("people.0.id") == "ian" and second.text_at("people.0.id") == "olga"
     expect second.json_at("next") == "null"
     expect olga.get("/people").status() == 403
+  })
+}
+
+// ## Citations
+
+data Office { ian: TestClient, sue: TestClient, olga: TestClient, otto: TestClient }
+
+// A scene starts on 2027-03-01, so a hazardous violation is due on 03-31, and on 04-20 at the
+// latest.
+fn open_office() -> Office {
+  expect administrator().put("/severities/hazardous", terms(30, 20)).status() == 200
+  Office {
+    ian: add_person("ian", "inspector"),
+    sue: add_person("sue", "supervisor"),
+    olga: add_person("olga", "owner"),
+    otto: add_person("otto", "owner"),
+  }
+}
+
+fn cite(by: TestClient, owner_id: Str, severity: Str = "hazardous") -> Reply {
+  citation = json.object()
+    .put("owner_id", owner_id)
+    .put("address", "1 {owner_id} Street")
+    .put("description", "The fire escape is loose.")
+    .put("severity", severity)
+  by.post("/cases", citation.finish())
+}
+
+// Cites Olga, and returns the case's path.
+fn Office.new_case(self) -> Text { "/cases/{cite(@ian, "olga").text_at("id")}" }
+
+test "only an inspector cites, and only a known owner for a known severity" with scenarios {
+  with_server(() => {
+    office = open_office()
+    for other in [office.sue, office.olga, administrator()] {
+      expect cite(other, "olga").status() == 403
+    }
+
+    expect cite(office.ian, "nobody").text_at("field") == "owner_id"
+    expect cite(office.ian, "sue").text_at("field") == "owner_id"
+    expect cite(office.ian, "olga", "unheard-of").text_at("field") == "severity"
+    expect cite(office.ian, "olga").status() == 201
+  })
+}
+
+test "the severity sets the deadline, and a later table doesn't move it" with scenarios {
+  with_server(() => {
+    office = open_office()
+    case = office.new_case()
+    expect administrator().put("/severities/hazardous", terms(5, 99)).status() == 200
+    expect cite(office.ian, "olga").text_at("deadline") == "2027-03-06"
+    expect office.olga.get(case).text_at("deadline") == "2027-03-31"
+    expect administrator().delete("/severities/hazardous").status() == 204
+    expect office.olga.get(case).text_at("deadline") == "2027-03-31"
+  })
+}
+
+test "a case is seen by its owner and the staff, and nobody else" with scenarios {
+  with_server(() => {
+    office = open_office()
+    case = office.new_case()
+    for client in [office.olga, office.ian, office.sue] { expect client.get(case).status() == 200 }
+    for client in [office.otto, administrator()] { expect client.get(case).status() == 404 }
+  })
+}
+
+test "days begin and end in the office's time zone" with scenarios {
+  with_server_in("Pacific/Honolulu", () => {
+    office = open_office()
+    case = office.new_case()  // It's just after 23:00 there, on 02-28.
+    expect office.olga.get(case).text_at("deadline") == "2027-03-30"
+    wait(day * 30)
+    expect office.olga.get(case).json_at("is_overdue") == "false"
+    wait(hour)
+    expect office.olga.get(case).json_at("is_overdue") == "true"
   })
 }

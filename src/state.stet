@@ -1,9 +1,11 @@
 // The stored data, and the rules that every change to it has to follow.
 import error
+import server/private_rows { Private }
 import server/saved_state { Tx }
 import server/store
 import ./person { Person, Role }
 import ./severity { Terms }
+import ./violation { Case }
 
 // The role that signing in gives the administrator. Everyone else gets 0, and has a Role in
 // `people`.
@@ -20,6 +22,7 @@ pub PersonIndexes is store.Indexes<Text, Person> {
 pub type State {
   pub severities: store.Table<Text, Terms> = store.Table(),                              // by name
   pub people: store.Table<Text, Person, store.InMemory, PersonIndexes> = store.Table(),  // by id
+  pub cases: store.Table<Text, Private<Case>> = store.Table(),                           // by id
 }
 
 pub State is store.Tables
@@ -42,7 +45,8 @@ pub State is saved_state.Stored {
 
   // These run after every change, whichever route made it. If one is broken, nothing is saved.
   fn rules(before: State, after: State, edit tx: Tx) {
-    State { severities, people } = after  // A new table won't compile until it's listed here.
+    // A new table won't compile until it's listed here.
+    State { severities, people, cases } = after
     is_administrator = tx.role >= administrator_role
 
     kept_table = tx.keeps_rule(
@@ -65,5 +69,38 @@ pub State is saved_state.Stored {
       }),
     )
     proved require kept_sides
+
+    kept_citing = tx.keeps_rule(
+      "an inspector cites an owner, on the table's terms",
+      cases.all_changes(before.cases, (_, was, now) => {
+        was is not none or (now is some(stored) and is_fairly_cited(before, tx.user_id, stored))
+      }),
+    )
+    proved require kept_citing
+
+    kept_citations = tx.keeps_rule(
+      "a case keeps its owner and its citation",
+      cases.all_changes(before.cases, (_, was, now) => {
+        original = was else return true
+        now is some(stored)
+          and stored.owner == original.owner
+          and unlocked(stored).citation == unlocked(original).citation
+      }),
+    )
+    proved require kept_citations
   }
+}
+
+// Only the rules may call this, which main.stet claims.
+fn unlocked(stored: Private<Case>) -> Case {
+  stored.read(private_rows.read_as(stored.owner)) else panic("a row's owner can read it")
+}
+
+fn is_fairly_cited(before: State, user_id: Str, stored: Private<Case>) -> Bool {
+  citation = unlocked(stored).citation
+  citation.cited_by == user_id
+    and before.role_of(user_id) == :inspector
+    and citation.owner_id == stored.owner
+    and before.role_of(stored.owner) == :owner
+    and before.severities.get(citation.severity) == citation.terms
 }

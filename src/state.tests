@@ -1,5 +1,7 @@
 // These tests break each rule in `State.rules` on purpose. The routes never do, so nothing else
 // would notice if a rule were weakened or removed.
+import time
+import ./violation { Citation }
 
 const administrator = "ADMIN_TOKEN"
 
@@ -46,4 +48,45 @@ test "an owner stays an owner, and staff stay staff" {
   expect broken_rule(administrator, office(), state => state.set_role("ian", :owner)) == rule
   expect broken_rule(administrator, office(), state => state.set_role("olga", :inspector)) == rule
   expect broken_rule(administrator, office(), state => state.people.remove("ian")) == rule
+}
+
+const today = time.date(Moment.epoch())
+
+const citation = Citation {
+  owner_id: "olga",
+  address: "1 Elm Street",
+  description: "The fire escape is loose.",
+  severity: "hazardous",
+  terms: hazardous,
+  cited_by: "ian",
+  cited_on: today,
+}
+
+// Returns the rule that `user_id` would break by replacing the case `was` with `now`.
+fn broken_by_case(user_id: Str, was: Case?, now: Case?, owner_id: Str = "olga") -> Text? {
+  var before = office()
+  if was is some(case) { before.cases.put("1", Private("olga", case)) }
+  broken_rule(user_id, before, state => match now {
+    some(case) => state.cases.put("1", Private(owner_id, case))
+    none => state.cases.remove("1")
+  })
+}
+
+test "an inspector cites an owner, on the table's terms" {
+  rule = "an inspector cites an owner, on the table's terms"
+  lenient = Terms { ..hazardous, extension_cap_days: 21 }
+  expect broken_by_case("ian", none, Case(citation)) is none
+  expect broken_by_case("sue", none, Case(citation)) == rule
+  expect broken_by_case("sue", none, Case(Citation { ..citation, cited_by: "sue" })) == rule
+  expect broken_by_case("ian", none, Case(Citation { ..citation, terms: lenient })) == rule
+  expect broken_by_case("ian", none, Case(citation), "otto") == rule
+  expect broken_by_case("ian", none, Case(Citation { ..citation, owner_id: "sue" }), "sue") == rule
+}
+
+test "a case keeps its owner and its citation" {
+  rule = "a case keeps its owner and its citation"
+  lenient = Citation { ..citation, terms: Terms { ..hazardous, extension_cap_days: 21 } }
+  expect broken_by_case("sue", Case(citation), none) == rule
+  expect broken_by_case("sue", Case(citation), Case(lenient)) == rule
+  expect broken_by_case("sue", Case(citation), Case(citation), "otto") == rule
 }

@@ -1,0 +1,51 @@
+// The routes that cite a violation and show cases.
+import error
+import json { Json }
+import server/http { Request, Response, SignedIn }
+import server/private_rows { Private }
+import server/verbs { Verbs }
+import ./access
+import ./calendar
+import ./state { database }
+import ./views { CaseView }
+import ./violation { Address, Case, Citation, Statement }
+
+pub fn add_routes(edit router: http.Router<Text>) {
+  router.write("POST /cases", cite)
+  router.read("GET /cases/:id", show)
+}
+
+data NewCase is Json { owner_id: Text, address: Address, description: Statement, severity: Text }
+
+fn cite(caller: SignedIn<Text>, request: Request, new: NewCase) -> Response {
+  office = calendar.of_office()
+  database.write(request, caller, (state, tx) => {
+    access.writer_for(state, tx).permit(:cite)
+    if state.role_of(new.owner_id) != :owner {
+      fail error.with_field(error.bad_request("no owner has that id"), "owner_id")
+    }
+
+    terms = error.check_field("severity", state.severities.get(new.severity), "isn't in the table")
+    today = office.date_at(tx.now)
+    case = Case(Citation {
+      owner_id: new.owner_id,
+      address: new.address,
+      description: new.description,
+      severity: new.severity,
+      terms,
+      cited_by: tx.user_id,
+      cited_on: today,
+    })
+
+    id = tx.new_id()
+    state.cases.insert(id, Private(new.owner_id, case))
+    http.json_of(201, views.of_case(id, case, today))
+  })
+}
+
+fn show(caller: SignedIn<Text>, request: Request, id: Str) -> CaseView {
+  today = calendar.today()
+  database.read(request, state => {
+    views.of_case(id, access.case(state, access.viewer_for(state, caller), id), today)
+  })
+}

@@ -1,0 +1,36 @@
+// What clients are sent about a case. These are apart from the stored types, so that a field that's
+// added to one of those isn't sent by accident.
+import json { Json }
+import time { Date }
+import ./violation { Case }
+
+pub data CaseView {
+  id: Text,
+  owner_id: Text,
+  address: Text,
+  description: Text,
+  severity: Text,
+  cited_by: Text,
+  cited_on: Date,
+  correction_days: Int,
+  deadline: Date,
+  is_overdue: Bool,
+}
+
+pub CaseView is Json
+
+pub fn of_case(id: Str, case: Case, today: Date) -> CaseView {
+  citation = case.citation
+  CaseView {
+    id,
+    owner_id: citation.owner_id,
+    address: citation.address,
+    description: citation.description,
+    severity: citation.severity,
+    cited_by: citation.cited_by,
+    cited_on: citation.cited_on,
+    correction_days: citation.terms.correction_days,
+    deadline: case.deadline,
+    is_overdue: case.is_overdue(today),
+  }
+}
