@@ -46,8 +46,8 @@ pub fn Viewer.permit(self, action: Action) {
   }
 }
 
-// Returns none if the viewer may not see this case.
-pub fn read_case(viewer: Viewer, stored: Private<Case>) -> Case? {
+// Returns none if the viewer may not see this case, or this entry of a case's history.
+pub fn read_row<T: Copy + Owned>(viewer: Viewer, stored: Private<T>) -> T? {
   claim (result is not none)
     == (viewer.role == :inspector or viewer.role == :supervisor or viewer.id == stored.owner)
 
@@ -57,5 +57,5 @@ pub fn read_case(viewer: Viewer, stored: Private<Case>) -> Case? {
 
 // Another owner's case gets 404, as if it didn't exist.
 pub fn case(state: State, viewer: Viewer, id: Str) -> Case {
-  error.found(read_case(viewer, error.found(state.cases.get(id))))
+  error.found(read_row(viewer, error.found(state.cases.get(id))))
 }

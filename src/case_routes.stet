@@ -2,17 +2,18 @@
 import error
 import json { Json }
 import server/http { Request, Response, SignedIn }
-import server/private_rows { Private }
 import server/verbs { Verbs }
 import ./access
 import ./calendar
+import ./paging { PageWanted }
 import ./state { database }
-import ./views { CaseView }
+import ./views { CaseView, EntryView }
 import ./violation { Address, Case, Citation, Statement }
 
 pub fn add_routes(edit router: http.Router<Text>) {
   router.write("POST /cases", cite)
   router.read("GET /cases/:id", show)
+  router.read("GET /cases/:id/history", show_history)
 }
 
 data NewCase is Json { owner_id: Text, address: Address, description: Statement, severity: Text }
@@ -38,7 +39,8 @@ fn cite(caller: SignedIn<Text>, request: Request, new: NewCase) -> Response {
     })
 
     id = tx.new_id()
-    state.cases.insert(id, Private(new.owner_id, case))
+    if state.cases.has(id) { panic("a new id is unused") }
+    state.save_case(tx, id, case, :cited(case.deadline))
     http.json_of(201, views.of_case(id, case, today))
   })
 }
@@ -47,5 +49,25 @@ fn show(caller: SignedIn<Text>, request: Request, id: Str) -> CaseView {
   today = calendar.today()
   database.read(request, state => {
     views.of_case(id, access.case(state, access.viewer_for(state, caller), id), today)
+  })
+}
+
+data HistoryPage { history: List<EntryView>, next: Text? }
+HistoryPage is Json { writes_null = true }
+
+fn show_history(
+  caller: SignedIn<Text>,
+  request: Request,
+  id: Str,
+  wanted: PageWanted,
+) -> HistoryPage {
+  database.read(request, state => {
+    viewer = access.viewer_for(state, caller)
+    _ = access.case(state, viewer, id)  // This fails unless the viewer may see the case.
+    page = state.history.all().under(id).page(wanted.from, wanted.limit, (_, stored) => {
+      views.of_entry(try access.read_row(viewer, stored))
+    })
+
+    HistoryPage { history: page.items, next: page.next }
   })
 }

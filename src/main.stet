@@ -17,8 +17,8 @@ import ./person_routes
 import ./severity_routes
 import ./state { administrator_role, database }
 
-// A route can look inside a stored case only through `access.read_case`.
-claim never uses private_rows.read_as except [access.read_case, state.State.rules]
+// A route can look inside a stored case or its history only through `access.read_row`.
+claim never uses private_rows.read_as except [access.read_row, state.State.rules]
 
 fn add_routes(edit router: http.Router<Text>) {
   case_routes.add_routes(edit router)

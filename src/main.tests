@@ -187,8 +187,13 @@ test "a case is seen by its owner and the staff, and nobody else" with scenarios
   with_server(() => {
     office = open_office()
     case = office.new_case()
-    for client in [office.olga, office.ian, office.sue] { expect client.get(case).status() == 200 }
-    for client in [office.otto, administrator()] { expect client.get(case).status() == 404 }
+    for path in [case, "{case}/history"] {
+      for client in [office.olga, office.ian, office.sue] {
+        expect client.get(path).status() == 200
+      }
+
+      for client in [office.otto, administrator()] { expect client.get(path).status() == 404 }
+    }
   })
 }
 
@@ -201,5 +206,18 @@ test "days begin and end in the office's time zone" with scenarios {
     expect office.olga.get(case).json_at("is_overdue") == "false"
     wait(hour)
     expect office.olga.get(case).json_at("is_overdue") == "true"
+  })
+}
+
+test "a case's history begins with its citation" with scenarios {
+  with_server(() => {
+    office = open_office()
+    (case, _) = (office.new_case(), office.new_case())
+    history = office.olga.get("{case}/history")
+    expect history.int_at("history.size") == 1
+    expect history.text_at("history.0.event") == "cited"
+    expect history.text_at("history.0.by") == "ian"
+    expect history.text_at("history.0.deadline") == "2027-03-31"
+    expect history.is_time_near("history.0.at", 0s)
   })
 }

@@ -3,6 +3,7 @@ import error
 import server/private_rows { Private }
 import server/saved_state { Tx }
 import server/store
+import ./history { Entry, Event }
 import ./person { Person, Role }
 import ./severity { Terms }
 import ./violation { Case }
@@ -20,9 +21,10 @@ pub PersonIndexes is store.Indexes<Text, Person> {
 }
 
 pub type State {
-  pub severities: store.Table<Text, Terms> = store.Table(),                              // by name
+  pub severities: store.Table<Text, Terms> = store.Table(),  // by name
   pub people: store.Table<Text, Person, store.InMemory, PersonIndexes> = store.Table(),  // by id
-  pub cases: store.Table<Text, Private<Case>> = store.Table(),                           // by id
+  pub cases: store.Table<Text, Private<Case>> = store.Table(),  // by id
+  pub history: store.Table<(Text, Int), Private<Entry>> = store.Table(),  // by case, from 1
 }
 
 pub State is store.Tables
@@ -36,6 +38,14 @@ pub fn State.role_of(self, person_id: Str) -> Role? {
   @people.get(person_id)?.role
 }
 
+// Saves a new or changed case, and adds what happened to its history.
+pub fn State.save_case(edit self, tx: Tx, id: Str, case: Case, take event: Event) {
+  owner_id = case.citation.owner_id
+  @cases.put(id, Private(owner_id, case))
+  entry = Entry { at: tx.now, by: tx.user_id, event }
+  @history.insert((id, @history.count_under(id) + 1), Private(owner_id, entry))
+}
+
 pub State is saved_state.Stored {
   // A token that's revoked while its request is running can't save anything.
   fn check_caller(self, user: saved_state.AppUser, _now: Moment) {
@@ -46,7 +56,7 @@ pub State is saved_state.Stored {
   // These run after every change, whichever route made it. If one is broken, nothing is saved.
   fn rules(before: State, after: State, edit tx: Tx) {
     // A new table won't compile until it's listed here.
-    State { severities, people, cases } = after
+    State { severities, people, cases, history } = after
     is_administrator = tx.role >= administrator_role
 
     kept_table = tx.keeps_rule(
@@ -81,13 +91,25 @@ pub State is saved_state.Stored {
     kept_citations = tx.keeps_rule(
       "a case keeps its owner and its citation",
       cases.all_changes(before.cases, (_, was, now) => {
-        original = was else return true
+        citation = unlocked(was else return true).citation
         now is some(stored)
-          and stored.owner == original.owner
-          and unlocked(stored).citation == unlocked(original).citation
+          and stored.owner == citation.owner_id
+          and unlocked(stored).citation == citation
       }),
     )
     proved require kept_citations
+
+    kept_recording = tx.keeps_rule(
+      "each change to a case is in its history",
+      cases.all_changes(before.cases, (id, _, _) => {
+        history.count_under(id) > before.history.count_under(id)
+      }),
+    )
+    proved require kept_recording
+
+    kept_history =
+      tx.keeps_rule("history is never rewritten", history.all_old_rows(before.history, _ => false))
+    proved require kept_history
   }
 }
 

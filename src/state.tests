@@ -62,13 +62,18 @@ const citation = Citation {
   cited_on: today,
 }
 
+const entry = Private("olga", Entry { at: Moment.epoch(), by: "ian", event: :cited(today) })
+
 // Returns the rule that `user_id` would break by replacing the case `was` with `now`.
 fn broken_by_case(user_id: Str, was: Case?, now: Case?, owner_id: Str = "olga") -> Text? {
   var before = office()
   if was is some(case) { before.cases.put("1", Private("olga", case)) }
-  broken_rule(user_id, before, state => match now {
-    some(case) => state.cases.put("1", Private(owner_id, case))
-    none => state.cases.remove("1")
+  broken_rule(user_id, before, state => {
+    state.history.put(("1", 1), entry)
+    match now {
+      some(case) => state.cases.put("1", Private(owner_id, case))
+      none => state.cases.remove("1")
+    }
   })
 }
 
@@ -89,4 +94,21 @@ test "a case keeps its owner and its citation" {
   expect broken_by_case("sue", Case(citation), none) == rule
   expect broken_by_case("sue", Case(citation), Case(lenient)) == rule
   expect broken_by_case("sue", Case(citation), Case(citation), "otto") == rule
+}
+
+test "each change to a case is in its history" {
+  expect broken_rule(
+    "ian",
+    office(),
+    state => state.cases.put("1", Private("olga", Case(citation))),
+  ) == "each change to a case is in its history"
+}
+
+test "history is never rewritten" {
+  var before = office()
+  before.history.put(("1", 1), entry)
+  forged = Private("olga", Entry { at: Moment.epoch(), by: "sue", event: :cited(today) })
+  rule = "history is never rewritten"
+  expect broken_rule("sue", before, state => state.history.put(("1", 1), forged)) == rule
+  expect broken_rule("sue", before, state => state.history.remove(("1", 1))) == rule
 }

@@ -2,6 +2,7 @@
 // added to one of those isn't sent by accident.
 import json { Json }
 import time { Date }
+import ./history { Entry }
 import ./violation { Case }
 
 pub data CaseView {
@@ -32,5 +33,17 @@ pub fn of_case(id: Str, case: Case, today: Date) -> CaseView {
     correction_days: citation.terms.correction_days,
     deadline: case.deadline,
     is_overdue: case.is_overdue(today),
+  }
+}
+
+// Each kind of event has some of the optional fields, and the rest are left out.
+pub data EntryView { event: Text, at: Moment, by: Text, deadline: Date? = none }
+
+pub EntryView is Json
+
+pub fn of_entry(entry: Entry) -> EntryView {
+  Entry { at, by, event } = entry
+  match event {
+    :cited(deadline) => EntryView { event: "cited", at, by, deadline }
   }
 }

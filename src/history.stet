@@ -1,0 +1,7 @@
+// What has happened to a case. People's accounts and reasons are kept here and not in the case, so
+// that a long history doesn't have to be saved again at every step.
+import time { Date }
+
+pub type Event = cited(deadline: Date)
+
+pub data Entry { at: Moment, by: Text, event: Event }
