@@ -31,13 +31,13 @@ pub fn writer_for(state: State, tx: Tx) -> Viewer {
   }
 }
 
-pub type Action = see_people | see_every_case | cite
+pub type Action = see_people | see_every_case | cite | extend
 
 table may(role: Role?, is_administrator: Bool, action: Action) -> Bool {
-  _                                     | true | :see_people                    => true
-  some(:inspector)                      | _    | :cite                          => true
-  some(:inspector) or some(:supervisor) | _    | :see_people or :see_every_case => true
-  _                                     | _    | _                              => false
+  _                                     | true | :see_people                               => true
+  some(:inspector)                      | _    | :cite                                     => true
+  some(:inspector) or some(:supervisor) | _    | :see_people or :see_every_case or :extend => true
+  _                                     | _    | _                                         => false
 }
 
 pub fn Viewer.permit(self, action: Action) {
@@ -58,4 +58,10 @@ pub fn read_row<T: Copy + Owned>(viewer: Viewer, stored: Private<T>) -> T? {
 // Another owner's case gets 404, as if it didn't exist.
 pub fn case(state: State, viewer: Viewer, id: Str) -> Case {
   error.found(read_row(viewer, error.found(state.cases.get(id))))
+}
+
+pub fn case_to_change(state: State, tx: Tx, id: Str, action: Action) -> Case {
+  writer = writer_for(state, tx)
+  writer.permit(action)
+  case(state, writer, id)
 }

@@ -2,6 +2,6 @@
 // that a long history doesn't have to be saved again at every step.
 import time { Date }
 
-pub type Event = cited(deadline: Date)
+pub type Event = cited(deadline: Date) | extended(days: Int, reason: Text, deadline: Date)
 
 pub data Entry { at: Moment, by: Text, event: Event }

@@ -16,12 +16,14 @@ import ./case_routes
 import ./person_routes
 import ./severity_routes
 import ./state { administrator_role, database }
+import ./step_routes
 
 // A route can look inside a stored case or its history only through `access.read_row`.
 claim never uses private_rows.read_as except [access.read_row, state.State.rules]
 
 fn add_routes(edit router: http.Router<Text>) {
   case_routes.add_routes(edit router)
+  step_routes.add_routes(edit router)
   person_routes.add_routes(edit router)
   severity_routes.add_routes(edit router)
   router.health("/healthz", () => true)

@@ -6,7 +6,7 @@ import server/store
 import ./history { Entry, Event }
 import ./person { Person, Role }
 import ./severity { Terms }
-import ./violation { Case }
+import ./violation { Case, Extension }
 
 // The role that signing in gives the administrator. Everyone else gets 0, and has a Role in
 // `people`.
@@ -40,6 +40,8 @@ pub fn State.role_of(self, person_id: Str) -> Role? {
 
 // Saves a new or changed case, and adds what happened to its history.
 pub fn State.save_case(edit self, tx: Tx, id: Str, case: Case, take event: Event) {
+  claim @cases.row(id) is some(stored) and identical(unlocked(stored), case)
+
   owner_id = case.citation.owner_id
   @cases.put(id, Private(owner_id, case))
   entry = Entry { at: tx.now, by: tx.user_id, event }
@@ -58,6 +60,7 @@ pub State is saved_state.Stored {
     // A new table won't compile until it's listed here.
     State { severities, people, cases, history } = after
     is_administrator = tx.role >= administrator_role
+    is_staff = before.role_of(tx.user_id) is some(:inspector | :supervisor)
 
     kept_table = tx.keeps_rule(
       "only the administrator changes the table of severities",
@@ -99,6 +102,16 @@ pub State is saved_state.Stored {
     )
     proved require kept_citations
 
+    kept_extensions = tx.keeps_rule(
+      "extensions are only added, by staff and in their own name",
+      cases.all_changes(before.cases, (_, was, now) => {
+        granted = unlocked(now else return true).extensions
+        earlier = if was is some(stored) { unlocked(stored).extensions } else { [] }
+        granted == earlier or (is_staff and adds_one_by(tx.user_id, earlier, granted))
+      }),
+    )
+    proved require kept_extensions
+
     kept_recording = tx.keeps_rule(
       "each change to a case is in its history",
       cases.all_changes(before.cases, (id, _, _) => {
@@ -125,4 +138,10 @@ fn is_fairly_cited(before: State, user_id: Str, stored: Private<Case>) -> Bool {
     and citation.owner_id == stored.owner
     and before.role_of(stored.owner) == :owner
     and before.severities.get(citation.severity) == citation.terms
+}
+
+fn adds_one_by(user_id: Str, earlier: [Extension], granted: [Extension]) -> Bool {
+  granted.last() is some(last)
+    and last.granted_by == user_id
+    and granted[..granted.size - 1] == earlier
 }

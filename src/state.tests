@@ -112,3 +112,19 @@ test "history is never rewritten" {
   expect broken_rule("sue", before, state => state.history.put(("1", 1), forged)) == rule
   expect broken_rule("sue", before, state => state.history.remove(("1", 1))) == rule
 }
+
+fn extended_by(people: [Str]) -> Case {
+  var case = Case(citation)
+  for person in people { case.extend(person, 1) }
+  case
+}
+
+test "extensions are only added, by staff and in their own name" {
+  rule = "extensions are only added, by staff and in their own name"
+  expect broken_by_case("sue", extended_by(["ian"]), extended_by(["ian", "sue"])) is none
+  expect broken_by_case("sue", extended_by([]), extended_by(["ian"])) == rule
+  expect broken_by_case("olga", extended_by([]), extended_by(["olga"])) == rule
+  expect broken_by_case("sue", extended_by(["sue"]), extended_by([])) == rule
+  expect broken_by_case("sue", extended_by(["ian"]), extended_by(["sue", "sue"])) == rule
+  expect broken_by_case("ian", none, extended_by(["sue"])) == rule
+}

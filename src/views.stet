@@ -5,6 +5,8 @@ import time { Date }
 import ./history { Entry }
 import ./violation { Case }
 
+pub data ExtensionView { granted_by: Text, days: Int }
+
 pub data CaseView {
   id: Text,
   owner_id: Text,
@@ -14,7 +16,10 @@ pub data CaseView {
   cited_by: Text,
   cited_on: Date,
   correction_days: Int,
+  extensions: List<ExtensionView>,
+  extension_days_left: Int,
   deadline: Date,
+  latest_deadline: Date,
   is_overdue: Bool,
 }
 
@@ -31,13 +36,26 @@ pub fn of_case(id: Str, case: Case, today: Date) -> CaseView {
     cited_by: citation.cited_by,
     cited_on: citation.cited_on,
     correction_days: citation.terms.correction_days,
+    extensions: case.extensions.map(it => ExtensionView {
+      granted_by: it.granted_by,
+      days: it.days,
+    }),
+    extension_days_left: case.extension_days_left(),
     deadline: case.deadline,
+    latest_deadline: case.latest_deadline(),
     is_overdue: case.is_overdue(today),
   }
 }
 
 // Each kind of event has some of the optional fields, and the rest are left out.
-pub data EntryView { event: Text, at: Moment, by: Text, deadline: Date? = none }
+pub data EntryView {
+  event: Text,
+  at: Moment,
+  by: Text,
+  days: Int? = none,
+  deadline: Date? = none,
+  reason: Text? = none,
+}
 
 pub EntryView is Json
 
@@ -45,5 +63,13 @@ pub fn of_entry(entry: Entry) -> EntryView {
   Entry { at, by, event } = entry
   match event {
     :cited(deadline) => EntryView { event: "cited", at, by, deadline }
+    :extended(days, reason, deadline) => EntryView {
+      event: "extended",
+      at,
+      by,
+      days,
+      deadline,
+      reason,
+    }
   }
 }
