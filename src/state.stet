@@ -112,6 +112,27 @@ pub State is saved_state.Stored {
     )
     proved require kept_extensions
 
+    kept_uploads = tx.keeps_rule(
+      "only its owner uploads a case's repair",
+      cases.all_changes(before.cases, (_, was, now) => {
+        (some(original), some(stored)) = (was, now) else return true
+        unlocked(stored).repair_count == unlocked(original).repair_count
+          or (tx.user_id == original.owner and before.role_of(tx.user_id) == :owner)
+      }),
+    )
+    proved require kept_uploads
+
+    kept_owners = tx.keeps_rule(
+      "nothing that an owner does closes a case or moves its deadline",
+      is_staff or cases.all_changes(before.cases, (_, was, now) => {
+        (some(original), some(stored)) = (was, now) else return false
+        original.owner == tx.user_id
+          and unlocked(stored).status is :awaiting_reinspection
+          and unlocked(stored).deadline == unlocked(original).deadline
+      }),
+    )
+    proved require kept_owners
+
     kept_recording = tx.keeps_rule(
       "each change to a case is in its history",
       cases.all_changes(before.cases, (id, _, _) => {

@@ -128,3 +128,25 @@ test "extensions are only added, by staff and in their own name" {
   expect broken_by_case("sue", extended_by(["ian"]), extended_by(["sue", "sue"])) == rule
   expect broken_by_case("ian", none, extended_by(["sue"])) == rule
 }
+
+fn repaired(take case: Case) -> Case {
+  case.upload_repair()
+  case
+}
+
+test "only its owner uploads a case's repair" {
+  case = Case(citation)
+  expect broken_by_case("olga", case, repaired(case)) is none
+  for other in ["otto", "ian", administrator] {
+    expect broken_by_case(other, case, repaired(case)) == "only its owner uploads a case's repair"
+  }
+}
+
+test "nothing that an owner does closes a case or moves its deadline" {
+  rule = "nothing that an owner does closes a case or moves its deadline"
+  waiting = repaired(Case(citation))
+  var rejected = copy waiting
+  rejected.reject(1)
+  expect broken_by_case("sue", waiting, rejected) is none
+  expect broken_by_case("olga", waiting, rejected) == rule
+}

@@ -12,6 +12,8 @@ import ./violation { ExtraDays, Refusal, Statement }
 
 pub fn add_routes(edit router: http.Router<Text>) {
   router.write("POST /cases/:id/extensions", extend)
+  router.write("POST /cases/:id/repairs", upload_repair)
+  router.write("POST /cases/:id/repairs/:repair/rejection", reject)
 }
 
 data NewExtension is Json { days: ExtraDays, reason: Statement }
@@ -26,13 +28,42 @@ fn extend(caller: SignedIn<Text>, request: Request, id: Str, new: NewExtension) 
   })
 }
 
+data NewRepair is Json { account: Statement }
+
+fn upload_repair(caller: SignedIn<Text>, request: Request, id: Str, new: NewRepair) -> Response {
+  office = calendar.of_office()
+  database.write(request, caller, (state, tx) => {
+    var case = access.case_to_change(state, tx, id, :upload_repair)
+    case.upload_repair() catch refusal { fail explained(refusal) }
+    state.save_case(tx, id, case, :repair_uploaded(case.repair_count, new.account))
+    http.json_of(201, views.of_case(id, case, office.date_at(tx.now)))
+  })
+}
+
+data Reinspection is Json { findings: Statement }
+
+fn reject(
+  caller: SignedIn<Text>,
+  request: Request,
+  id: Str,
+  repair: Int,
+  visit: Reinspection,
+) -> Response {
+  office = calendar.of_office()
+  database.write(request, caller, (state, tx) => {
+    var case = access.case_to_change(state, tx, id, :reinspect)
+    case.reject(repair) catch refusal { fail explained(refusal) }
+    state.save_case(tx, id, case, :repair_rejected(repair, visit.findings))
+    http.json_of(201, views.of_case(id, case, office.date_at(tx.now)))
+  })
+}
+
 fn explained(refusal: Refusal) -> error.Error {
   match refusal {
-    :past_cap(days_left) => {
-      error.conflict(
-        "that would pass the case's cap, with days left: {days_left}",
-        code: "past_cap",
-      )
+    :past_cap(left) => error.conflict("days left under the cap: {left}", code: "past_cap")
+    :repair_pending => error.conflict("a repair awaits reinspection", code: "repair_pending")
+    :repair_not_pending => {
+      error.conflict("that repair isn't awaiting reinspection", code: "repair_not_pending")
     }
   }
 }

@@ -3,7 +3,7 @@
 import json { Json }
 import time { Date }
 import ./history { Entry }
-import ./violation { Case }
+import ./violation { Case, Status }
 
 pub data ExtensionView { granted_by: Text, days: Int }
 
@@ -21,6 +21,8 @@ pub data CaseView {
   deadline: Date,
   latest_deadline: Date,
   is_overdue: Bool,
+  status: Status,
+  repair_count: Int,
 }
 
 pub CaseView is Json
@@ -44,6 +46,8 @@ pub fn of_case(id: Str, case: Case, today: Date) -> CaseView {
     deadline: case.deadline,
     latest_deadline: case.latest_deadline(),
     is_overdue: case.is_overdue(today),
+    status: case.status,
+    repair_count: case.repair_count,
   }
 }
 
@@ -55,6 +59,9 @@ pub data EntryView {
   days: Int? = none,
   deadline: Date? = none,
   reason: Text? = none,
+  repair: Int? = none,
+  account: Text? = none,
+  findings: Text? = none,
 }
 
 pub EntryView is Json
@@ -70,6 +77,20 @@ pub fn of_entry(entry: Entry) -> EntryView {
       days,
       deadline,
       reason,
+    }
+    :repair_uploaded(repair, account) => EntryView {
+      event: "repair_uploaded",
+      at,
+      by,
+      repair,
+      account,
+    }
+    :repair_rejected(repair, findings) => EntryView {
+      event: "repair_rejected",
+      at,
+      by,
+      repair,
+      findings,
     }
   }
 }

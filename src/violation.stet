@@ -22,11 +22,16 @@ pub data Citation {
 pub type ExtraDays = Days where it >= 1
 pub data Extension { granted_by: Text, days: ExtraDays }
 
-// `deadline` is the last day on which the case isn't overdue.
+pub type Status = open | awaiting_reinspection
+
+// `deadline` is the last day on which the case isn't overdue. Repairs are numbered from 1, so
+// `repair_count` is also the number of the latest.
 pub type Case {
   pub readonly citation: Citation,
   pub readonly deadline: Date,
   pub readonly extensions: List<Extension> = [],
+  pub readonly repair_count: Size = 0,
+  pub readonly status: Status = :open,
 }
   // The deadline is the table's, plus the extensions.
   claim time.days_between(@citation.cited_on, @deadline)
@@ -37,12 +42,13 @@ pub type Case {
     <= time.days_between(@citation.cited_on, @deadline)
     <= @citation.terms.correction_days + @citation.terms.extension_cap_days
 
-pub type Refusal = past_cap(days_left: Int)
+pub type Refusal = past_cap(days_left: Int) | repair_pending | repair_not_pending
 
 pub Case is store.Row
 
 pub fn Case.new(citation: Citation) -> Case {
   claim result.citation == citation and result.extensions.is_empty()
+  claim result.status is :open and result.repair_count == 0
 
   Case { citation, deadline: days_after(citation.cited_on, citation.terms.correction_days) }
 }
@@ -67,13 +73,41 @@ pub fn Case.extend(edit self, granted_by: Str, days: ExtraDays) {
     @extensions == old @extensions + [Extension { granted_by, days }]
   }
 
-  claim @citation == old @citation
+  claim identical(self, Case { ..old self, deadline: @deadline, extensions: @extensions })
   claim if fails { identical(self, old self) }
 
   days_left = @extension_days_left()
   if days > days_left { fail Refusal.past_cap(days_left) }
   @deadline = days_after(@deadline, days)
   @extensions.push(Extension { granted_by, days })
+}
+
+// One repair waits at a time, so that the account can't change under whoever is reinspecting it.
+pub fn Case.upload_repair(edit self) {
+  claim succeeds == (old @status is :open)
+  claim if succeeds {
+    @status is :awaiting_reinspection and @repair_count == old @repair_count + 1
+  }
+
+  claim identical(self, Case { ..old self, status: @status, repair_count: @repair_count })
+  claim if fails { identical(self, old self) }
+
+  if @status is :awaiting_reinspection { fail Refusal.repair_pending }
+  @repair_count += 1
+  @status = :awaiting_reinspection
+}
+
+pub fn Case.reject(edit self, repair: Int) {
+  claim succeeds == (old @status is :awaiting_reinspection and repair == @repair_count)
+  claim identical(self, Case { ..old self, status: if succeeds { :open } else { old @status } })
+
+  @check_pending(repair)
+  @status = :open
+}
+
+// A verdict names its repair, so that one that arrives late can't land on a newer repair.
+fn Case.check_pending(self, repair: Int) {
+  if @status is :open or repair != @repair_count { fail Refusal.repair_not_pending }
 }
 
 fn days_after(date: Date, days: Int) -> Date {
