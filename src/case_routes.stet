@@ -7,13 +7,14 @@ import ./access
 import ./calendar
 import ./paging { PageWanted }
 import ./state { database }
-import ./views { CaseView, EntryView }
+import ./views { CaseView, CertificateView, EntryView }
 import ./violation { Address, Case, Citation, Statement }
 
 pub fn add_routes(edit router: http.Router<Text>) {
   router.write("POST /cases", cite)
   router.read("GET /cases/:id", show)
   router.read("GET /cases/:id/history", show_history)
+  router.read("GET /cases/:id/certificate", show_certificate)
 }
 
 data NewCase is Json { owner_id: Text, address: Address, description: Statement, severity: Text }
@@ -69,5 +70,11 @@ fn show_history(
     })
 
     HistoryPage { history: page.items, next: page.next }
+  })
+}
+
+fn show_certificate(caller: SignedIn<Text>, request: Request, id: Str) -> CertificateView {
+  database.read(request, state => {
+    error.found(views.of_certificate(id, access.case(state, access.viewer_for(state, caller), id)))
   })
 }

@@ -7,5 +7,6 @@ pub type Event =
   | extended(days: Int, reason: Text, deadline: Date)
   | repair_uploaded(repair: Int, account: Text)
   | repair_rejected(repair: Int, findings: Text)
+  | repair_verified(repair: Int, findings: Text)
 
 pub data Entry { at: Moment, by: Text, event: Event }

@@ -345,3 +345,115 @@ test "a rejection reopens the case for another repair, on the same deadline" wit
     expect reject(office.ian, case, 2).status() == 201
   })
 }
+
+// ## Certificates
+
+fn verify(by: TestClient, case: Str, repair: Int = 1) -> Reply {
+  by.post("{case}/repairs/{repair}/verification", `{"findings":"It's sound."}`)
+}
+
+test "a verified repair earns a certificate, even if it's late" with scenarios {
+  with_server(() => {
+    office = open_office()
+    case = office.new_case()
+    expect verify(office.ian, case).text_at("error") == "repair_not_pending"
+    expect upload(office.olga, case).status() == 201
+    for other in [office.olga, administrator()] { expect verify(other, case).status() == 403 }
+    expect office.olga.get("{case}/certificate").status() == 404
+
+    wait(day * 31)
+    verified = verify(office.ian, case)
+    expect verified.text_at("status") == "certified" and verified.json_at("is_overdue") == "false"
+
+    certificate = office.olga.get("{case}/certificate")
+    expect certificate.text_at("verified_by") == "ian"
+    expect certificate.text_at("issued_on") == "2027-04-01"
+    expect certificate.text_at("address") == "1 olga Street"
+    expect office.olga.get("{case}/history").text_at("history.2.event") == "repair_verified"
+    expect office.otto.get("{case}/certificate").status() == 404
+  })
+}
+
+test "nobody who granted any of a case's extensions verifies it, not even a supervisor"
+    with scenarios {
+  with_server(() => {
+    office = open_office()
+    (case, other_case, ivy) = (office.new_case(), office.new_case(), add_person("ivy", "inspector"))
+    expect extend(office.sue, case, 1).status() == 201
+    expect extend(ivy, other_case, 1).status() == 201
+    expect upload(office.olga, case).status() == 201
+    expect extend(office.ian, case, 1).status() == 201
+    for extender in [office.sue, office.ian] {
+      refused = verify(extender, case)
+      expect refused.status() == 403 and refused.text_at("error") == "not_independent"
+    }
+
+    // They may still reject, and a new repair doesn't clear them.
+    expect reject(office.sue, case).status() == 201
+    expect upload(office.olga, case).status() == 201
+    expect verify(office.sue, case, 2).text_at("error") == "not_independent"
+    expect office.olga.get("{case}/certificate").status() == 404
+
+    expect verify(ivy, case, 1).text_at("error") == "repair_not_pending"
+    expect verify(ivy, case, 2).status() == 201
+    expect office.olga.get("{case}/certificate").int_at("repair") == 2
+  })
+}
+
+test "a promotion and a new token don't make an extender independent" with scenarios {
+  with_server(() => {
+    office = open_office()
+    case = office.new_case()
+    expect extend(office.ian, case, 1).status() == 201
+    expect upload(office.olga, case).status() == 201
+    expect administrator().put("/people/ian/role", `{"role":"supervisor"}`).status() == 200
+    promoted = as_user("ian").with_login(administrator().post("/people/ian/token", ""))
+    expect verify(promoted, case).text_at("error") == "not_independent"
+  })
+}
+
+test "a certified case takes no more steps" with scenarios {
+  with_server(() => {
+    office = open_office()
+    case = office.new_case()
+    expect upload(office.olga, case).status() == 201
+    expect verify(office.sue, case).status() == 201
+    replies = [
+      extend(office.sue, case, 1),
+      upload(office.olga, case),
+      reject(office.ian, case),
+      verify(office.ian, case),
+    ]
+
+    expect replies.all(reply => reply.text_at("error") == "already_certified")
+  })
+}
+
+test "of an extension and a verification by one person at once, just one succeeds" with scenarios {
+  with_server(() => {
+    office = open_office()
+    case = office.new_case()
+    expect upload(office.olga, case).status() == 201
+    statuses = simulate(only: [], () => tasks.map_index(2, i => {
+      (if i == 0 { extend(office.sue, case, 1) } else { verify(office.sue, case) }).status()
+    }))
+
+    expect statuses == [201, 403] or statuses == [409, 201]
+    expect (office.olga.get("{case}/certificate").status() == 200) == (statuses[1] == 201)
+  })
+}
+
+test "of two verdicts at once, just one counts" with scenarios {
+  with_server(() => {
+    office = open_office()
+    case = office.new_case()
+    expect upload(office.olga, case).status() == 201
+    statuses = simulate(only: [], () => tasks.map_index(2, i => {
+      (if i == 0 { reject(office.ian, case) } else { verify(office.sue, case) }).status()
+    }))
+
+    expect statuses.sorted() == [201, 409]
+    expect office.olga.get(case).text_at("status")
+      == if statuses[0] == 201 { "open" } else { "certified" }
+  })
+}

@@ -133,6 +133,25 @@ pub State is saved_state.Stored {
     )
     proved require kept_owners
 
+    kept_verifying = tx.keeps_rule(
+      "staff who granted no extension verify an uploaded repair, in their own name",
+      cases.all_changes(before.cases, (_, was, now) => {
+        certificate = unlocked(now else return true).certificate else return true
+        original = unlocked(was else return false)
+        is_staff
+          and certificate.verified_by == tx.user_id
+          and original.status is :awaiting_reinspection
+          and original.extensions.all(extension => extension.granted_by != tx.user_id)
+      }),
+    )
+    proved require kept_verifying
+
+    kept_certificates = tx.keeps_rule(
+      "a certified case never changes",
+      cases.all_old_rows(before.cases, stored => unlocked(stored).certificate is none),
+    )
+    proved require kept_certificates
+
     kept_recording = tx.keeps_rule(
       "each change to a case is in its history",
       cases.all_changes(before.cases, (id, _, _) => {

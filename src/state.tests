@@ -149,4 +149,29 @@ test "nothing that an owner does closes a case or moves its deadline" {
   rejected.reject(1)
   expect broken_by_case("sue", waiting, rejected) is none
   expect broken_by_case("olga", waiting, rejected) == rule
+  expect broken_by_case("olga", waiting, verified_by("olga", waiting)) == rule
+}
+
+fn verified_by(person: Str, take case: Case) -> Case {
+  case.verify(case.repair_count, person, today)
+  case
+}
+
+test "staff who granted no extension verify an uploaded repair, in their own name" {
+  rule = "staff who granted no extension verify an uploaded repair, in their own name"
+  waiting = repaired(extended_by(["sue"]))
+  expect broken_by_case("ian", waiting, verified_by("ian", waiting)) is none
+  expect broken_by_case("sue", waiting, verified_by("ian", waiting)) == rule
+  expect broken_by_case("ian", waiting, verified_by("otto", waiting)) == rule
+  expect broken_by_case("ian", none, verified_by("ian", repaired(Case(citation)))) == rule
+
+  var rejected = copy waiting
+  rejected.reject(1)
+  expect broken_by_case("ian", rejected, verified_by("ian", waiting)) == rule
+}
+
+test "a certified case never changes" {
+  waiting = repaired(Case(citation))
+  expect broken_by_case("sue", verified_by("ian", waiting), waiting)
+    == "a certified case never changes"
 }

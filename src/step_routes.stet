@@ -14,6 +14,7 @@ pub fn add_routes(edit router: http.Router<Text>) {
   router.write("POST /cases/:id/extensions", extend)
   router.write("POST /cases/:id/repairs", upload_repair)
   router.write("POST /cases/:id/repairs/:repair/rejection", reject)
+  router.write("POST /cases/:id/repairs/:repair/verification", verify)
 }
 
 data NewExtension is Json { days: ExtraDays, reason: Statement }
@@ -58,6 +59,23 @@ fn reject(
   })
 }
 
+fn verify(
+  caller: SignedIn<Text>,
+  request: Request,
+  id: Str,
+  repair: Int,
+  visit: Reinspection,
+) -> Response {
+  office = calendar.of_office()
+  database.write(request, caller, (state, tx) => {
+    var case = access.case_to_change(state, tx, id, :reinspect)
+    today = office.date_at(tx.now)
+    case.verify(repair, tx.user_id, today) catch refusal { fail explained(refusal) }
+    state.save_case(tx, id, case, :repair_verified(repair, visit.findings))
+    http.json_of(201, views.of_case(id, case, today))
+  })
+}
+
 fn explained(refusal: Refusal) -> error.Error {
   match refusal {
     :past_cap(left) => error.conflict("days left under the cap: {left}", code: "past_cap")
@@ -65,5 +83,12 @@ fn explained(refusal: Refusal) -> error.Error {
     :repair_not_pending => {
       error.conflict("that repair isn't awaiting reinspection", code: "repair_not_pending")
     }
+    :not_independent => {
+      error.forbidden(
+        "you extended this case, so someone else must verify",
+        code: "not_independent",
+      )
+    }
+    :already_certified => error.conflict("the case is closed", code: "already_certified")
   }
 }

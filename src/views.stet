@@ -92,5 +92,45 @@ pub fn of_entry(entry: Entry) -> EntryView {
       repair,
       findings,
     }
+    :repair_verified(repair, findings) => EntryView {
+      event: "repair_verified",
+      at,
+      by,
+      repair,
+      findings,
+    }
+  }
+}
+
+pub data CertificateView {
+  case_id: Text,
+  owner_id: Text,
+  address: Text,
+  description: Text,
+  severity: Text,
+  cited_on: Date,
+  repair: Int,
+  verified_by: Text,
+  issued_on: Date,
+}
+
+pub CertificateView is Json
+
+// Returns none until the case's repair has been verified.
+pub fn of_certificate(id: Str, case: Case) -> CertificateView? {
+  claim result?.verified_by == case.certificate?.verified_by
+
+  certificate = try case.certificate
+  citation = case.citation
+  CertificateView {
+    case_id: id,
+    owner_id: citation.owner_id,
+    address: citation.address,
+    description: citation.description,
+    severity: citation.severity,
+    cited_on: citation.cited_on,
+    repair: case.repair_count,
+    verified_by: certificate.verified_by,
+    issued_on: certificate.issued_on,
   }
 }

@@ -22,7 +22,8 @@ pub data Citation {
 pub type ExtraDays = Days where it >= 1
 pub data Extension { granted_by: Text, days: ExtraDays }
 
-pub type Status = open | awaiting_reinspection
+pub type Status = open | awaiting_reinspection | certified
+pub data Certificate { verified_by: Text, issued_on: Date }
 
 // `deadline` is the last day on which the case isn't overdue. Repairs are numbered from 1, so
 // `repair_count` is also the number of the latest.
@@ -32,6 +33,7 @@ pub type Case {
   pub readonly extensions: List<Extension> = [],
   pub readonly repair_count: Size = 0,
   pub readonly status: Status = :open,
+  pub readonly certificate: Certificate? = none,
 }
   // The deadline is the table's, plus the extensions.
   claim time.days_between(@citation.cited_on, @deadline)
@@ -41,8 +43,19 @@ pub type Case {
   claim @citation.terms.correction_days
     <= time.days_between(@citation.cited_on, @deadline)
     <= @citation.terms.correction_days + @citation.terms.extension_cap_days
+  // A case ends only in a certificate.
+  claim (@status is :certified) == (@certificate is not none)
+  // Whoever verified the repair granted none of the extensions.
+  claim if @certificate is some(certificate) {
+    every extension in @extensions { extension.granted_by != certificate.verified_by }
+  }
 
-pub type Refusal = past_cap(days_left: Int) | repair_pending | repair_not_pending
+pub type Refusal =
+  | past_cap(days_left: Int)
+  | repair_pending
+  | repair_not_pending
+  | not_independent
+  | already_certified
 
 pub Case is store.Row
 
@@ -53,7 +66,10 @@ pub fn Case.new(citation: Citation) -> Case {
   Case { citation, deadline: days_after(citation.cited_on, citation.terms.correction_days) }
 }
 
-pub fn Case.is_overdue(self, today: Date) -> Bool { today > @deadline }
+// A repair that awaits reinspection doesn't stop the clock.
+pub fn Case.is_overdue(self, today: Date) -> Bool {
+  @status is not :certified and today > @deadline
+}
 
 // The furthest that extensions can carry the deadline.
 pub fn Case.latest_deadline(self) -> Date {
@@ -67,8 +83,9 @@ pub fn Case.extension_days_left(self) -> Int { time.days_between(@deadline, @lat
 // cap is refused whole, and not cut short.
 pub fn Case.extend(edit self, granted_by: Str, days: ExtraDays) {
   claim succeeds
-    == ((old @extensions).sum(extension => extension.days) + days
-      <= @citation.terms.extension_cap_days)
+    == (@status is not :certified
+      and (old @extensions).sum(extension => extension.days) + days
+        <= @citation.terms.extension_cap_days)
   claim if succeeds {
     @extensions == old @extensions + [Extension { granted_by, days }]
   }
@@ -76,6 +93,7 @@ pub fn Case.extend(edit self, granted_by: Str, days: ExtraDays) {
   claim identical(self, Case { ..old self, deadline: @deadline, extensions: @extensions })
   claim if fails { identical(self, old self) }
 
+  @check_uncertified()
   days_left = @extension_days_left()
   if days > days_left { fail Refusal.past_cap(days_left) }
   @deadline = days_after(@deadline, days)
@@ -92,6 +110,7 @@ pub fn Case.upload_repair(edit self) {
   claim identical(self, Case { ..old self, status: @status, repair_count: @repair_count })
   claim if fails { identical(self, old self) }
 
+  @check_uncertified()
   if @status is :awaiting_reinspection { fail Refusal.repair_pending }
   @repair_count += 1
   @status = :awaiting_reinspection
@@ -105,8 +124,35 @@ pub fn Case.reject(edit self, repair: Int) {
   @status = :open
 }
 
+// Issues the certificate. This takes no role, since none is excused from being independent.
+pub fn Case.verify(edit self, repair: Int, verified_by: Str, today: Date) {
+  claim succeeds
+    == (old @status is :awaiting_reinspection
+      and repair == @repair_count
+      and every extension in @extensions { extension.granted_by != verified_by })
+  claim if succeeds {
+    @certificate == Certificate { verified_by, issued_on: today }
+  }
+
+  claim identical(self, Case { ..old self, status: @status, certificate: @certificate })
+  claim if fails { identical(self, old self) }
+
+  @check_pending(repair)
+  if @extensions.any(extension => extension.granted_by == verified_by) {
+    fail Refusal.not_independent
+  }
+
+  @status = :certified
+  @certificate = Certificate { verified_by, issued_on: today }
+}
+
+fn Case.check_uncertified(self) {
+  if @status is :certified { fail Refusal.already_certified }
+}
+
 // A verdict names its repair, so that one that arrives late can't land on a newer repair.
 fn Case.check_pending(self, repair: Int) {
+  @check_uncertified()
   if @status is :open or repair != @repair_count { fail Refusal.repair_not_pending }
 }
 
