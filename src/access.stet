@@ -3,6 +3,7 @@ import error
 import server/http
 import server/private_rows { Private }
 import server/saved_state { Tx }
+import ./listing
 import ./person { Role }
 import ./state { administrator_role, State }
 import ./violation { Case }
@@ -46,6 +47,11 @@ pub fn Viewer.permit(self, action: Action) {
   if not may(@role, @is_administrator, action) {
     fail error.forbidden("your role may not do that", code: "not_allowed")
   }
+}
+
+// Whose cases the viewer's lists are drawn from.
+pub fn Viewer.listed_owner(self) -> Text {
+  if may(@role, @is_administrator, :see_every_case) { listing.every_owner } else { @id }
 }
 
 // Returns none if the viewer may not see this case, or this entry of a case's history.

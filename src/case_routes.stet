@@ -5,13 +5,15 @@ import server/http { Request, Response, SignedIn }
 import server/verbs { Verbs }
 import ./access
 import ./calendar
-import ./paging { PageWanted }
+import ./listing { Selection }
+import ./paging { PageSize, PageWanted }
 import ./state { database }
 import ./views { CaseView, CertificateView, EntryView }
 import ./violation { Address, Case, Citation, Statement }
 
 pub fn add_routes(edit router: http.Router<Text>) {
   router.write("POST /cases", cite)
+  router.read("GET /cases", list)
   router.read("GET /cases/:id", show)
   router.read("GET /cases/:id/history", show_history)
   router.read("GET /cases/:id/certificate", show_certificate)
@@ -43,6 +45,26 @@ fn cite(caller: SignedIn<Text>, request: Request, new: NewCase) -> Response {
     if state.cases.has(id) { panic("a new id is unused") }
     state.save_case(tx, id, case, :cited(case.deadline))
     http.json_of(201, views.of_case(id, case, today))
+  })
+}
+
+data CasesWanted is http.Query { show: Selection = :all, from: Text = "", limit: PageSize = 50 }
+
+data CasesPage { cases: List<CaseView>, next: Text? }
+CasesPage is Json { writes_null = true }
+
+fn list(caller: SignedIn<Text>, request: Request, wanted: CasesWanted) -> CasesPage {
+  today = calendar.today()
+  database.read(request, state => {
+    viewer = access.viewer_for(state, caller)
+    (owner_id, selection) = (viewer.listed_owner(), wanted.show.name)
+    var rows = state.cases.all_by(it => it.listed).under((owner_id, selection))
+    if wanted.show is :overdue { rows = rows.before((owner_id, selection, today)) }
+    page = rows.page(wanted.from, wanted.limit, (id, stored) => {
+      views.of_case(id, try access.read_row(viewer, stored), today)
+    })
+
+    CasesPage { cases: page.items, next: page.next }
   })
 }
 

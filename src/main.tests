@@ -457,3 +457,64 @@ test "of two verdicts at once, just one counts" with scenarios {
       == if statuses[0] == 201 { "open" } else { "certified" }
   })
 }
+
+// ## Lists
+
+// Returns the paths of the cases in a list, which it reads two at a time.
+fn listed(by: TestClient, show: Str) -> List<Text> {
+  var paths = List<Text>(), from = ""
+  loop {
+    page = by.get("/cases?show={show}&limit=2&from={from}")
+    for i in 0..page.int_at("cases.size") { paths.push("/cases/{page.text_at("cases.{i}.id")}") }
+    if page.json_at("next") == "null" { return paths }
+    from = page.text_at("next")
+  }
+}
+
+test "an owner lists their own cases and staff list all, earliest deadline first" with scenarios {
+  with_server(() => {
+    office = open_office()
+    (last, first) = (office.new_case(), office.new_case())
+    ottos = "/cases/{cite(office.ian, "otto").text_at("id")}"
+    expect extend(office.sue, last, 2).status() == 201
+    expect extend(office.sue, ottos, 1).status() == 201
+
+    for staff in [office.ian, office.sue] { expect listed(staff, "all") == [first, ottos, last] }
+    expect listed(office.olga, "all") == [first, last]
+    expect listed(office.otto, "all") == [ottos]
+    expect listed(add_person("olg", "owner"), "all").is_empty()
+    expect listed(administrator(), "all").is_empty()
+
+    // A cursor from the staff's list doesn't lead an owner into it.
+    cursor = office.sue.get("/cases?limit=1").text_at("next")
+    expect not office.otto.get("/cases?from={cursor}").contains("olga")
+    expect office.sue.get("/cases?show=late").status() == 400
+  })
+}
+
+test "a case is listed as overdue from the day after its deadline until it's certified"
+    with scenarios {
+  with_server(() => {
+    office = open_office()
+    (untouched, waiting, certified) = (office.new_case(), office.new_case(), office.new_case())
+    expect extend(office.sue, waiting, 1).status() == 201
+    for case in [waiting, certified] { expect upload(office.olga, case).status() == 201 }
+    expect verify(office.ian, certified).status() == 201
+    expect listed(office.sue, "open") == [untouched]
+    expect listed(office.sue, "awaiting_reinspection") == [waiting]
+    expect listed(office.sue, "certified") == [certified]
+
+    wait(day * 30)
+    expect listed(office.sue, "overdue").is_empty()
+    wait(day)
+    expect listed(office.sue, "overdue") == [untouched]
+    wait(day)
+    for client in [office.sue, office.olga] {
+      expect listed(client, "overdue") == [untouched, waiting]
+    }
+
+    expect listed(office.otto, "overdue").is_empty()
+    expect [untouched, waiting, certified].map(case => office.olga.get(case).int_at("days_overdue"))
+      == [2, 1, 0]
+  })
+}

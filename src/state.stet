@@ -4,6 +4,7 @@ import server/private_rows { Private }
 import server/saved_state { Tx }
 import server/store
 import ./history { Entry, Event }
+import ./listing { CaseIndexes }
 import ./person { Person, Role }
 import ./severity { Terms }
 import ./violation { Case, Extension }
@@ -21,9 +22,10 @@ pub PersonIndexes is store.Indexes<Text, Person> {
 }
 
 pub type State {
-  pub severities: store.Table<Text, Terms> = store.Table(),  // by name
+  pub severities: store.Table<Text, Terms> = store.Table(),                              // by name
   pub people: store.Table<Text, Person, store.InMemory, PersonIndexes> = store.Table(),  // by id
-  pub cases: store.Table<Text, Private<Case>> = store.Table(),  // by id
+  // by id
+  pub cases: store.Table<Text, Private<Case>, store.InMemory, CaseIndexes> = store.Table(),
   pub history: store.Table<(Text, Int), Private<Entry>> = store.Table(),  // by case, from 1
 }
 

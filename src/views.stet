@@ -21,6 +21,7 @@ pub data CaseView {
   deadline: Date,
   latest_deadline: Date,
   is_overdue: Bool,
+  days_overdue: Int,
   status: Status,
   repair_count: Int,
 }
@@ -46,6 +47,7 @@ pub fn of_case(id: Str, case: Case, today: Date) -> CaseView {
     deadline: case.deadline,
     latest_deadline: case.latest_deadline(),
     is_overdue: case.is_overdue(today),
+    days_overdue: if case.is_overdue(today) { time.days_between(case.deadline, today) } else { 0 },
     status: case.status,
     repair_count: case.repair_count,
   }
