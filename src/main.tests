@@ -1,7 +1,12 @@
 // These tests run the real server on a simulated network, disk and clock.
 import json
 import tasks
-import server/scenarios { TestClient, Reply, anonymous, as_user, day, hour, wait }
+import server/access_test { Customer }
+import server/request_search
+import server/scenarios {
+  power_loss, start, TestClient, Reply, anonymous, as_user, day, hour, wait,
+}
+import server/two_worlds
 
 const administrator_token = "the-administrators-own-token"
 
@@ -516,5 +521,127 @@ test "a case is listed as overdue from the day after its deadline until it's cer
     expect listed(office.otto, "overdue").is_empty()
     expect [untouched, waiting, certified].map(case => office.olga.get(case).int_at("days_overdue"))
       == [2, 1, 0]
+  })
+}
+
+// ## Failures
+
+test "whatever fails, an acknowledged extension is kept and a retry doesn't grant it twice"
+    with scenarios {
+  with_server(() => {
+    office = open_office()
+    case = office.new_case()
+    clients = [0, 1].map(i => office.sue.with_header("idempotency-key", "key-{i}"))
+    replies = simulate(() => tasks.map_index(2, i => extend(clients[i], case, 5)))
+
+    granted = office.olga.get(case).int_at("extensions.size")
+    expect granted >= replies.count(reply => reply.end is :status(201))
+    expect office.olga.get("{case}/history").int_at("history.size") == 1 + granted
+
+    for client in clients { expect extend(client, case, 5).status() == 201 }
+    expect office.olga.get(case).text_at("deadline") == "2027-04-10"
+  })
+}
+
+test "extensions, certificates and revocations outlast a power failure" with scenarios {
+  with_server(() => {
+    office = open_office()
+    (extended, certified) = (office.new_case(), office.new_case())
+    expect extend(office.sue, extended, 20).status() == 201
+    for case in [extended, certified] { expect upload(office.olga, case).status() == 201 }
+    expect verify(office.sue, certified).status() == 201
+    expect administrator().delete("/people/otto/token").status() == 204
+    certificate = office.olga.get("{certified}/certificate").body
+
+    power_loss()
+    start([])
+    expect office.olga.get("{certified}/certificate").body == certificate
+    expect extend(office.ian, extended, 1).text_at("error") == "past_cap"
+    expect verify(office.sue, extended).text_at("error") == "not_independent"
+    expect listed(office.olga, "certified") == [certified]
+    expect office.otto.get("/me").status() == 401
+  })
+}
+
+test "a token that's revoked while its request is arriving saves nothing" with scenarios {
+  // After a long wait, the server library drops the request before it reaches `check_caller`.
+  (sending_time, refusal) = each((200ms, "token_revoked"), (10s, "unavailable"))
+  with_server(() => {
+    office = open_office()
+    case = office.new_case()
+    replies = tasks.map_index(2, i => {
+      if i == 0 {
+        return extend(office.sue.with_slow_body(sending_time), case, 1)
+      }
+
+      wait(sending_time / 4)
+      administrator().delete("/people/sue/token")
+    })
+
+    expect replies[0].text_at("error") == refusal and replies[1].status() == 204
+    expect office.olga.get(case).int_at("extensions.size") == 0
+  })
+}
+
+// ## Every route, including any that's added later
+
+// Makes an owner, with a case at each step, and staff who may see every owner's.
+fn set_up_owner(name: Str) -> Customer {
+  expect administrator().put("/severities/hazardous", terms(2, 2)).status() == 200
+  owner = add_person(name, "owner")
+  inspector = add_person("{name}-inspector", "inspector")
+  supervisor = add_person("{name}-supervisor", "inspector")
+  promotion = administrator().put("/people/{name}-supervisor/role", `{"role":"supervisor"}`)
+  expect promotion.status() == 200
+  expect administrator().put("/people/{name}/role", `{"role":"owner"}`).status() == 200
+  cases = [0, 1, 2].map(_ => "/cases/{cite(inspector, name).text_at("id")}")
+  (certified, waiting) = (cases[0], cases[1])
+  expect extend(supervisor, certified, 1).status() == 201
+  expect upload(owner, certified).status() == 201
+  expect reject(supervisor, certified).status() == 201
+  expect upload(owner, certified).status() == 201
+  expect verify(inspector, certified, 2).status() == 201
+  expect owner.get("{certified}/certificate").status() == 200
+  expect upload(owner, waiting).status() == 201
+  Customer {
+    people: [owner],
+    staff: [inspector, supervisor, administrator()],
+    staff_only: [
+      "/people/*",
+      "PUT DELETE /severities/:name",
+      "POST /cases",
+      "/cases/:id/extensions",
+      "/cases/:id/repairs/:repair/*",
+    ],
+  }
+}
+
+test "each route keeps owners apart" with scenarios {
+  set_time_limit(5m)
+  access_test.run(with_server, set_up_owner, [:shared("GET /severities")])
+}
+
+// The search sends its requests as a Customer's `people`, so here the staff are among those.
+fn set_up_everyone(name: Str) -> Customer {
+  customer = set_up_owner(name)
+  Customer { people: customer.people + customer.staff }
+}
+
+test "no sequence of requests breaks a rule, panics or gets a 500" (seed: request_search.Seed)
+    with scenarios {
+  set_time_limit(5m)
+  request_search.run(with_server, seed, set_up_everyone)
+}
+
+test "another owner can't tell that Olga was cited" with scenarios {
+  two_worlds.run(with_server, worlds => {
+    office = open_office()
+    expect cite(office.ian, "otto").status() == 201
+    _ = worlds.secretly(
+      owner: office.olga,
+      outsiders: [office.otto, anonymous()],
+      () => cite(office.ian, "olga"),
+    )
+    worlds.also_get(["/cases?limit=1", "/cases?show=open"])
   })
 }
