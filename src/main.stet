@@ -59,9 +59,9 @@ fn main() {
   administrator_key = read_administrator_key()
   office_calendar = calendar.from_settings()
   http_config = http.Config {
-    max_body: 65_536,
+    max_body: 131_072,  // The longest citation fits, even with every character escaped.
     staff_role: administrator_role,
-    logged_params: ["id", "name"],
+    logged_params: ["id", "name", "repair"],
   }
 
   // Check the settings first, since opening the data may upgrade it, and that can't be undone.

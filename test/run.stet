@@ -1,0 +1,87 @@
+// Takes the largest case that the limits allow through the built server, on real sockets and files.
+// It's run in an empty folder, with the program's path in PROGRAM and a free address in PORT and
+// URL.
+import exec
+import json { Json }
+import settings
+import time { Date }
+import web
+
+data Added is Json { token: Text }
+data Case is Json { id: Text, cited_on: Date, deadline: Date, extension_days_left: Int }
+data Certificate is Json { description: Text, verified_by: Text }
+
+const administrator_token = "a-token-for-this-script-alone"
+const most_days = 3_650
+const longest_address = 300
+const longest_statement = 10_000
+
+// JSON for a text of this many characters, each written in the longest way that there is.
+fn longest_json(characters: Int) -> Text { "\"{`\ud83c\udfe0`.repeat(characters)}\"" }
+
+// Starts the server, and waits until it says that it's ready.
+fn start() -> exec.Child {
+  program = settings.program("PROGRAM") else panic("PROGRAM isn't set")
+  options = exec.Start {
+    output: :pipe,
+    env: [exec.Variable { name: "ADMIN_TOKEN", value: administrator_token }],
+    overrides: exec.any_environment(),
+  }
+
+  :started(server) = exec.start(program, options) else panic("the server didn't start")
+  if Exec.stream(server, :output)?.next() is none { panic("the server didn't start") }
+  server
+}
+
+fn client(token: Str) -> web.Client {
+  url = settings.url("URL") else panic("URL isn't set")
+  web.Client { site: web.site(url), auth: web.bearer_from_secret(copy token, url) }
+}
+
+fn send(by: web.Client, method: Str, path: Url, body: Str) -> List<u8> {
+  by.request(path, web.Request { method, body: :bytes("application/json", body) }).body
+}
+
+fn add_person(id: Str, role: Str) -> web.Client {
+  person = json.object().put("id", id).put("name", id).put("role", role).finish()
+  client(json.decode<Added>(send(client(administrator_token), "POST", "/people", person)).token)
+}
+
+fn main() {
+  var server = start()
+  terms =
+    json.object().put("correction_days", most_days).put("extension_cap_days", most_days).finish()
+  _ = send(client(administrator_token), "PUT", "/severities/minor", terms)
+  inspector = add_person("ian", "inspector")
+  supervisor = add_person("sue", "supervisor")
+  owner = add_person("olga", "owner")
+
+  (address, statement) = (longest_json(longest_address), longest_json(longest_statement))
+  citation = "\{\"owner_id\":\"olga\",\"severity\":\"minor\",\"address\":{address},\"description\":{statement}}"
+  id = json.decode<Case>(send(inspector, "POST", "/cases", citation)).id
+
+  // The most extensions that a case can have is one for each day of the largest cap.
+  for number in 0..most_days {
+    reason = if number == 0 { statement } else { `"Parts are late."` }
+    _ = send(supervisor, "POST", "/cases/{id}/extensions", "\{\"days\":1,\"reason\":{reason}}")
+  }
+
+  _ = send(owner, "POST", "/cases/{id}/repairs", "\{\"account\":{statement}}")
+  _ = send(inspector, "POST", "/cases/{id}/repairs/1/verification", "\{\"findings\":{statement}}")
+
+  // All of that is really on the disk.
+  _ = exec.stop(server, :kill, 0s)
+  server = start()
+  case = owner.get_json<Case>("/cases/{id}")
+  if time.days_between(case.cited_on, case.deadline) != 2 * most_days
+      or case.extension_days_left != 0 {
+    panic("an extension is lost")
+  }
+
+  expected = Certificate { description: "🏠".repeat(longest_statement), verified_by: "ian" }
+  if owner.get_json<Certificate>("/cases/{id}/certificate") != expected {
+    panic("the certificate is wrong")
+  }
+
+  if exec.stop(server, :term, 10s) is not :exited(0) { panic("the server didn't stop cleanly") }
+}
