@@ -1,7 +1,7 @@
 # Notes
 
 ## Open questions about the spec
-- **Who keeps the table of severities, and who gives out tokens?** The spec doesn't say. Here an administrator does both, and can't see or change a case. Supervisors do neither, since they could then set their own caps, or verify under a second name.
+- **Who keeps the table of severities, and who gives out tokens?** The spec doesn't say. Here an administrator does both. Their own token can't see or change a case, but they can issue anyone's, so they have to be trusted. Supervisors do neither, since they could then set their own caps, or verify under a second name.
 - **Is one account one person?** The service has to trust that it is. If the administrator gives somebody two accounts, they can extend with one and verify with the other.
 - **What is the cap a cap on?** Here it's the total number of days that all of a case's extensions may add.
 - **Does a change to the table reach cases already cited?** Here it doesn't. A case keeps the days and the cap that it was cited with.
@@ -16,3 +16,17 @@
 4. Uploading a repair never closes a case or moves its deadline.
 5. No other owner can see or change my cases.
 6. What the office has put on record stays there: no case, extension, repair or certificate is lost or rewritten.
+
+## Other rules
+- Days are calendar days, weekends and holidays included. A case is overdue from the day after its deadline until it's certified.
+- An extension counts from the current deadline, even one that has passed. One that would pass the cap is refused whole.
+- A case can be extended while its repair awaits reinspection, and that bars the extender from verifying it too.
+- Someone who extended a case may still reject its repair. The inspector who cited it may verify it.
+- One repair awaits reinspection at a time. A rejection reopens the case on the same deadline, and the owner may upload again.
+- A late repair can still be uploaded and verified.
+- Supervisors don't cite.
+- An owner sees all of their case's history, with the ids of the staff who acted. Another owner's case gets 404.
+- People are never removed, so an id is never reused. Someone who leaves has their token revoked. A token doesn't expire.
+- A role can change between inspector and supervisor, but not to or from owner.
+- A severity's days and its cap are each from 0 to 3,650. Its name, like a person's id, is up to 64 lower-case letters, digits, `-` or `_`.
+- A name has up to 200 characters, an address 300, and a description, reason, account or findings 10,000. None may be blank.

@@ -1,4 +1,7 @@
 // A service that follows building violations from citation to certificate.
+//
+// NOTES.md lists what must always hold. Case's claims in violation.stet keep deadlines, caps and
+// certificates right, `State.rules` says who may change what, and the claim below guards reading.
 
 import codec
 import cores

@@ -21,12 +21,12 @@ pub PersonIndexes is store.Indexes<Text, Person> {
   }
 }
 
+// Severities are kept by name, people and cases by id, and history by case and position, from 1.
 pub type State {
-  pub severities: store.Table<Text, Terms> = store.Table(),                              // by name
-  pub people: store.Table<Text, Person, store.InMemory, PersonIndexes> = store.Table(),  // by id
-  // by id
+  pub severities: store.Table<Text, Terms> = store.Table(),
+  pub people: store.Table<Text, Person, store.InMemory, PersonIndexes> = store.Table(),
   pub cases: store.Table<Text, Private<Case>, store.InMemory, CaseIndexes> = store.Table(),
-  pub history: store.Table<(Text, Int), Private<Entry>> = store.Table(),  // by case, from 1
+  pub history: store.Table<(Text, Int), Private<Entry>> = store.Table(),
 }
 
 pub State is store.Tables
