@@ -42,7 +42,13 @@ pub fn State.role_of(self, person_id: Str) -> Role? {
 
 // Saves a new or changed case, and adds what happened to its history.
 pub fn State.save_case(edit self, tx: Tx, id: Str, case: Case, take event: Event) {
+  // The proofs of the rules need these claims, though they only repeat the body.
+  claim @cases.differs_only_at(old @cases, id)
   claim @cases.row(id) is some(stored) and identical(unlocked(stored), case)
+  spec next = (id, (old @history).count_under(id) + 1)
+  claim @history.differs_only_at(old @history, next)
+  claim @history.row(next) is some(stored)
+    and unlocked(stored) == Entry { at: tx.now, by: tx.user_id, event: old event }
 
   owner_id = case.citation.owner_id
   @cases.put(id, Private(owner_id, case))
@@ -165,11 +171,30 @@ pub State is saved_state.Stored {
     kept_history =
       tx.keeps_rule("history is never rewritten", history.all_old_rows(before.history, _ => false))
     proved require kept_history
+
+    kept_authors = tx.keeps_rule(
+      "a history entry says who really acted, and when",
+      history.all_changes(before.history, (_, _, now) => {
+        entry = unlocked(now else return true)
+        entry.by == tx.user_id and entry.at == tx.now
+      }),
+    )
+    proved require kept_authors
+
+    // An entry's own `owner` decides who may read it.
+    kept_readers = tx.keeps_rule(
+      "a history entry belongs to its case's owner",
+      history.all_changes(before.history, ((id, _), _, now) => {
+        stored = now else return true
+        cases.get(id) is some(case) and case.owner == stored.owner
+      }),
+    )
+    proved require kept_readers
   }
 }
 
 // Only the rules may call this, which main.stet claims.
-fn unlocked(stored: Private<Case>) -> Case {
+fn unlocked<T: Copy + Owned>(stored: Private<T>) -> T {
   stored.read(private_rows.read_as(stored.owner)) else panic("a row's owner can read it")
 }
 

@@ -62,14 +62,14 @@ const citation = Citation {
   cited_on: today,
 }
 
-const entry = Private("olga", Entry { at: Moment.epoch(), by: "ian", event: :cited(today) })
+const cited_entry = Entry { at: Moment.epoch(), by: "ian", event: :cited(today) }
 
 // Returns the rule that `user_id` would break by replacing the case `was` with `now`.
 fn broken_by_case(user_id: Str, was: Case?, now: Case?, owner_id: Str = "olga") -> Text? {
   var before = office()
   if was is some(case) { before.cases.put("1", Private("olga", case)) }
   broken_rule(user_id, before, state => {
-    state.history.put(("1", 1), entry)
+    state.history.put(("1", 1), Private("olga", Entry { ..cited_entry, by: user_id }))
     match now {
       some(case) => state.cases.put("1", Private(owner_id, case))
       none => state.cases.remove("1")
@@ -106,11 +106,34 @@ test "each change to a case is in its history" {
 
 test "history is never rewritten" {
   var before = office()
-  before.history.put(("1", 1), entry)
-  forged = Private("olga", Entry { at: Moment.epoch(), by: "sue", event: :cited(today) })
+  before.history.put(("1", 1), Private("olga", cited_entry))
+  forged = Private("olga", Entry { ..cited_entry, by: "sue" })
   rule = "history is never rewritten"
   expect broken_rule("sue", before, state => state.history.put(("1", 1), forged)) == rule
   expect broken_rule("sue", before, state => state.history.remove(("1", 1))) == rule
+}
+
+// Returns the rule that Ian would break by citing Olga in case "1", and recording it like this.
+fn broken_by_entry(entry: Entry, owner_id: Str = "olga") -> Text? {
+  broken_rule("ian", office(), state => {
+    state.cases.put("1", Private("olga", Case(citation)))
+    state.history.put(("1", 1), Private(owner_id, entry))
+  })
+}
+
+test "a history entry says who really acted, and when" {
+  rule = "a history entry says who really acted, and when"
+  expect broken_by_entry(cited_entry) is none
+  expect broken_by_entry(Entry { ..cited_entry, by: "sue" }) == rule
+  expect broken_by_entry(Entry { ..cited_entry, at: Moment.epoch() + 1s }) == rule
+}
+
+test "a history entry belongs to its case's owner" {
+  rule = "a history entry belongs to its case's owner"
+  expect broken_by_entry(cited_entry, "otto") == rule
+  expect broken_rule("ian", office(), state => {
+    state.history.put(("no such case", 1), Private("olga", cited_entry))
+  }) == rule
 }
 
 fn extended_by(people: [Str]) -> Case {
