@@ -16,7 +16,7 @@
 4. Uploading a repair never closes a case or moves its deadline.
 5. No other owner can see or change my cases.
 6. What the office has put on record stays there: no case, extension, repair or certificate is lost or rewritten.
-7. A case's history names whoever really took each step, and when.
+7. A case's history has each step once, in order, and says truly what was done, by whom and when.
 
 ## Other rules
 - Days are calendar days, weekends and holidays included. A case is overdue from the day after its deadline until it's certified.

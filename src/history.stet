@@ -1,6 +1,7 @@
 // What has happened to a case. People's accounts and reasons are kept here and not in the case, so
 // that a long history doesn't have to be saved again at every step.
 import time { Date }
+import ./violation { Case }
 
 pub type Event =
   | cited(deadline: Date)
@@ -10,3 +11,33 @@ pub type Event =
   | repair_verified(repair: Int, findings: Text)
 
 pub data Entry { at: Moment, by: Text, event: Event }
+
+// Returns true if this event is what took a case from `was` to `now`, and nothing else happened.
+// `was` is none for a new case.
+pub fn Event.describes(self, was: Case?, now: Case) -> Bool {
+  earlier = was
+    else return self == :cited(now.deadline) and now.extensions.is_empty() and now.repair_count == 0
+
+  has_same_deadline = now.deadline == earlier.deadline
+  has_same_repairs = now.repair_count == earlier.repair_count
+  match self {
+    :cited(_) => false
+    :extended(days, _, deadline) => deadline == now.deadline
+      and days == time.days_between(earlier.deadline, now.deadline)
+      and days > 0
+      and has_same_repairs
+      and now.status == earlier.status
+    :repair_uploaded(repair, _) => repair == now.repair_count
+      and repair == earlier.repair_count + 1
+      and has_same_deadline
+      and (earlier.status, now.status) is (:open, :awaiting_reinspection)
+    :repair_rejected(repair, _) => repair == now.repair_count
+      and has_same_repairs
+      and has_same_deadline
+      and (earlier.status, now.status) is (:awaiting_reinspection, :open)
+    :repair_verified(repair, _) => repair == now.repair_count
+      and has_same_repairs
+      and has_same_deadline
+      and (earlier.status, now.status) is (:awaiting_reinspection, :certified)
+  }
+}

@@ -190,6 +190,18 @@ pub State is saved_state.Stored {
       }),
     )
     proved require kept_readers
+
+    // With "each change to a case is in its history", this gives each step exactly one entry.
+    kept_agreement = tx.keeps_rule(
+      "a new history entry comes next, and says what happened to its case",
+      history.all_changes(before.history, ((id, position), _, now) => {
+        event = unlocked(now else return true).event
+        case = unlocked(cases.get(id) else return false)
+        position == before.history.count_under(id) + 1
+          and event.describes(before.cases.get(id).map(stored => unlocked(stored)), case)
+      }),
+    )
+    proved require kept_agreement
   }
 }
 

@@ -1,6 +1,6 @@
 // These tests break each rule in `State.rules` on purpose. The routes never do, so nothing else
 // would notice if a rule were weakened or removed.
-import time
+import time { Date }
 import ./violation { Citation }
 
 const administrator = "ADMIN_TOKEN"
@@ -62,14 +62,23 @@ const citation = Citation {
   cited_on: today,
 }
 
-const cited_entry = Entry { at: Moment.epoch(), by: "ian", event: :cited(today) }
+fn day(number: Int) -> Date { today.plus_days(number) else panic("that's a date") }
 
-// Returns the rule that `user_id` would break by replacing the case `was` with `now`.
-fn broken_by_case(user_id: Str, was: Case?, now: Case?, owner_id: Str = "olga") -> Text? {
+const cited_entry = Entry { at: Moment.epoch(), by: "ian", event: :cited(day(30)) }
+
+// Returns the rule that `user_id` would break by replacing the case `was` with `now`, and
+// recording that as `event`.
+fn broken_by_case(
+  user_id: Str,
+  was: Case?,
+  now: Case?,
+  owner_id: Str = "olga",
+  event: Event = cited_entry.event,
+) -> Text? {
   var before = office()
   if was is some(case) { before.cases.put("1", Private("olga", case)) }
   broken_rule(user_id, before, state => {
-    state.history.put(("1", 1), Private("olga", Entry { ..cited_entry, by: user_id }))
+    state.history.put(("1", 1), Private("olga", Entry { at: Moment.epoch(), by: user_id, event }))
     match now {
       some(case) => state.cases.put("1", Private(owner_id, case))
       none => state.cases.remove("1")
@@ -144,7 +153,12 @@ fn extended_by(people: [Str]) -> Case {
 
 test "extensions are only added, by staff and in their own name" {
   rule = "extensions are only added, by staff and in their own name"
-  expect broken_by_case("sue", extended_by(["ian"]), extended_by(["ian", "sue"])) is none
+  expect broken_by_case(
+    "sue",
+    extended_by(["ian"]),
+    extended_by(["ian", "sue"]),
+    event: :extended(1, "Rain.", day(32)),
+  ) is none
   expect broken_by_case("sue", extended_by([]), extended_by(["ian"])) == rule
   expect broken_by_case("olga", extended_by([]), extended_by(["olga"])) == rule
   expect broken_by_case("sue", extended_by(["sue"]), extended_by([])) == rule
@@ -159,7 +173,7 @@ fn repaired(take case: Case) -> Case {
 
 test "only its owner uploads a case's repair" {
   case = Case(citation)
-  expect broken_by_case("olga", case, repaired(case)) is none
+  expect broken_by_case("olga", case, repaired(case), event: :repair_uploaded(1, "Done.")) is none
   for other in ["otto", "ian", administrator] {
     expect broken_by_case(other, case, repaired(case)) == "only its owner uploads a case's repair"
   }
@@ -170,7 +184,7 @@ test "nothing that an owner does closes a case or moves its deadline" {
   waiting = repaired(Case(citation))
   var rejected = copy waiting
   rejected.reject(1)
-  expect broken_by_case("sue", waiting, rejected) is none
+  expect broken_by_case("sue", waiting, rejected, event: :repair_rejected(1, "Loose.")) is none
   expect broken_by_case("olga", waiting, rejected) == rule
   expect broken_by_case("olga", waiting, verified_by("olga", waiting)) == rule
 }
@@ -183,7 +197,12 @@ fn verified_by(person: Str, take case: Case) -> Case {
 test "staff who granted no extension verify an uploaded repair, in their own name" {
   rule = "staff who granted no extension verify an uploaded repair, in their own name"
   waiting = repaired(extended_by(["sue"]))
-  expect broken_by_case("ian", waiting, verified_by("ian", waiting)) is none
+  expect broken_by_case(
+    "ian",
+    waiting,
+    verified_by("ian", waiting),
+    event: :repair_verified(1, "Sound."),
+  ) is none
   expect broken_by_case("sue", waiting, verified_by("ian", waiting)) == rule
   expect broken_by_case("ian", waiting, verified_by("otto", waiting)) == rule
   expect broken_by_case("ian", none, verified_by("ian", repaired(Case(citation)))) == rule
@@ -197,4 +216,74 @@ test "a certified case never changes" {
   waiting = repaired(Case(citation))
   expect broken_by_case("sue", verified_by("ian", waiting), waiting)
     == "a certified case never changes"
+}
+
+const agreement = "a new history entry comes next, and says what happened to its case"
+
+fn after_rejection(take case: Case) -> Case {
+  case.reject(case.repair_count)
+  case
+}
+
+// Each kind of event, with the right numbers for the steps below and with wrong ones.
+fn events() -> List<Event> {
+  var all = List<Event>()
+  for deadline in [day(30), day(31), day(32), day(50)] {
+    all.push(:cited(deadline))
+    for days in 0..=2 { all.push(:extended(days, "Rain.", deadline)) }
+  }
+
+  for repair in 0..=3 {
+    all.push(:repair_uploaded(repair, "Done."))
+    all.push(:repair_rejected(repair, "Loose."))
+    all.push(:repair_verified(repair, "Sound."))
+  }
+
+  all
+}
+
+// Expects that a change can be recorded as `right` and as nothing else, or if that's none, not at
+// all.
+fn expect_only_record(user_id: Str, was: Case?, now: Case, right: Event?) {
+  for event in events() {
+    broken = broken_by_case(user_id, was, now, event: event)
+    if event == right { expect broken is none } else { expect broken == agreement }
+  }
+}
+
+test "a step can only be recorded as what it was" {
+  reopened = after_rejection(repaired(Case(citation)))
+  waiting = repaired(reopened)
+  expect_only_record("ian", none, Case(citation), :cited(day(30)))
+  expect_only_record(
+    "sue",
+    extended_by(["ian"]),
+    extended_by(["ian", "sue"]),
+    :extended(1, "Rain.", day(32)),
+  )
+  expect_only_record("olga", reopened, waiting, :repair_uploaded(2, "Done."))
+  expect_only_record("sue", waiting, after_rejection(waiting), :repair_rejected(2, "Loose."))
+  expect_only_record("sue", waiting, verified_by("sue", waiting), :repair_verified(2, "Sound."))
+}
+
+test "an entry can't stand for no step, for two, or for one that's undone" {
+  case = Case(citation)
+  (waiting, extended) = (repaired(case), extended_by(["ian"]))
+  expect_only_record("ian", case, case, none)
+  expect_only_record("ian", none, extended, none)
+  expect_only_record("ian", none, waiting, none)
+  expect_only_record("ian", waiting, after_rejection(repaired(extended)), none)
+  expect_only_record("ian", after_rejection(waiting), waiting, none)
+  expect_only_record("olga", case, repaired(after_rejection(waiting)), none)
+  expect_only_record("olga", repaired(after_rejection(waiting)), waiting, none)
+}
+
+test "a history has no gaps, and no step twice" {
+  positions: List<Int> = each([2], [0], [1, 2])
+  expect broken_rule("ian", office(), state => {
+    state.cases.put("1", Private("olga", Case(citation)))
+    for position in positions {
+      state.history.put(("1", position), Private("olga", cited_entry))
+    }
+  }) == agreement
 }
