@@ -7,7 +7,7 @@ import ./access
 import ./calendar
 import ./listing { Selection }
 import ./paging { PageSize, PageWanted }
-import ./state { database }
+import ./state { database, State }
 import ./views { CaseView, CertificateView, EntryView }
 import ./violation { Address, Case, Citation, Statement }
 
@@ -24,6 +24,15 @@ data NewCase is Json { owner_id: Text, address: Address, description: Statement,
 fn cite(caller: SignedIn<Text>, request: Request, new: NewCase) -> Response {
   office = calendar.of_office()
   database.write(request, caller, (state, tx) => {
+    claim before State.save_case(_, _, _, saved, _) {
+      saved.citation.owner_id == new.owner_id
+        and saved.citation.address == new.address
+        and saved.citation.description == new.description
+        and saved.citation.severity == new.severity
+    }
+
+    claim if succeeds { State.save_case returned _ }
+
     access.writer_for(state, tx).permit(:cite)
     if state.role_of(new.owner_id) != :owner {
       fail error.with_field(error.bad_request("no owner has that id"), "owner_id")

@@ -463,6 +463,71 @@ test "of two verdicts at once, just one counts" with scenarios {
   })
 }
 
+// ## The record
+
+// Takes a case through every kind of step, a day apart. No two of its people, dates or numbers of
+// days are the same, so a reply can't give one in place of another unnoticed.
+fn Office.eventful_case(self) -> Text {
+  (ivy, sam) = (add_person("ivy", "inspector"), add_person("sam", "supervisor"))
+  case = @new_case()
+  for step in 0..5 {
+    wait(day)
+    reply = match step {
+      0 => extend(@sue, case, 7)
+      1 | 3 => upload(@olga, case)
+      2 => reject(ivy, case, 1)
+      else => verify(sam, case, 2)
+    }
+
+    expect reply.status() == 201
+  }
+
+  case
+}
+
+test "a history says who took each step, when, and what it was" with scenarios {
+  with_server(() => {
+    office = open_office()
+    history = office.olga.get("{office.eventful_case()}/history")
+    expected = [
+      `{"event":"cited","at":"…","by":"ian","deadline":"2027-03-31"}`,
+      `{"event":"extended","at":"…","by":"sue","days":7,"deadline":"2027-04-07","reason":"Parts are late."}`,
+      `{"event":"repair_uploaded","at":"…","by":"olga","repair":1,"account":"I had the bolts replaced."}`,
+      `{"event":"repair_rejected","at":"…","by":"ivy","repair":1,"findings":"One bolt is still loose."}`,
+      `{"event":"repair_uploaded","at":"…","by":"olga","repair":2,"account":"I had the bolts replaced."}`,
+      `{"event":"repair_verified","at":"…","by":"sam","repair":2,"findings":"It's sound."}`,
+    ]
+
+    expect history.int_at("history.size") == expected.size
+    for i, entry in expected {
+      at = history.text_at("history.{i}.at")
+      expect at.starts_with("2027-03-0{i + 1}T09:00:")
+      expect history.json_at("history.{i}") == entry.replace("…", at)
+    }
+  })
+}
+
+test "a long history comes in order, a page at a time" with scenarios {
+  with_server(() => {
+    office = open_office()
+    case = office.new_case()
+    for _ in 0..11 { expect extend(office.sue, case, 1).status() == 201 }
+
+    var deadlines = List<Text>(), from = ""
+    for is_last in [false, false, true] {
+      page = office.olga.get("{case}/history?limit=4&from={from}")
+      for i in 0..page.int_at("history.size") {
+        deadlines.push(page.text_at("history.{i}.deadline"))
+      }
+
+      expect (page.json_at("next") == "null") == is_last
+      if not is_last { from = page.text_at("next") }
+    }
+
+    expect deadlines == ["2027-03-31"] + List.filled_by(11, i => "2027-04-{(i + 1).zero_pad(2)}")
+  })
+}
+
 // ## Lists
 
 // Returns the paths of the cases in a list, which it reads two at a time.

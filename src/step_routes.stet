@@ -1,12 +1,15 @@
 // The routes that move a case along. Each checks and acts in one change, so two requests can't both
 // pass a check that only one should.
+//
+// `State.rules` can't see a request, so each route claims that it saves the step that was asked
+// for.
 import error
 import json { Json }
 import server/http { Request, Response, SignedIn }
 import server/verbs { Verbs }
 import ./access
 import ./calendar
-import ./state { database }
+import ./state { database, State }
 import ./views
 import ./violation { ExtraDays, Refusal, Statement }
 
@@ -22,6 +25,15 @@ data NewExtension is Json { days: ExtraDays, reason: Statement }
 fn extend(caller: SignedIn<Text>, request: Request, id: Str, new: NewExtension) -> Response {
   office = calendar.of_office()
   database.write(request, caller, (state, tx) => {
+    claim before State.save_case(_, _, saved_id, _, event) {
+      saved_id == id
+        and event is :extended(days, reason, _)
+        and days == new.days
+        and reason == new.reason
+    }
+
+    claim if succeeds { State.save_case returned _ }
+
     var case = access.case_to_change(state, tx, id, :extend)
     case.extend(tx.user_id, new.days) catch refusal { fail explained(refusal) }
     state.save_case(tx, id, case, :extended(new.days, new.reason, case.deadline))
@@ -34,6 +46,12 @@ data NewRepair is Json { account: Statement }
 fn upload_repair(caller: SignedIn<Text>, request: Request, id: Str, new: NewRepair) -> Response {
   office = calendar.of_office()
   database.write(request, caller, (state, tx) => {
+    claim before State.save_case(_, _, saved_id, _, event) {
+      saved_id == id and event is :repair_uploaded(_, account) and account == new.account
+    }
+
+    claim if succeeds { State.save_case returned _ }
+
     var case = access.case_to_change(state, tx, id, :upload_repair)
     case.upload_repair() catch refusal { fail explained(refusal) }
     state.save_case(tx, id, case, :repair_uploaded(case.repair_count, new.account))
@@ -52,6 +70,12 @@ fn reject(
 ) -> Response {
   office = calendar.of_office()
   database.write(request, caller, (state, tx) => {
+    claim before State.save_case(_, _, saved_id, _, event) {
+      saved_id == id and event == :repair_rejected(repair, visit.findings)
+    }
+
+    claim if succeeds { State.save_case returned _ }
+
     var case = access.case_to_change(state, tx, id, :reinspect)
     case.reject(repair) catch refusal { fail explained(refusal) }
     state.save_case(tx, id, case, :repair_rejected(repair, visit.findings))
@@ -68,6 +92,12 @@ fn verify(
 ) -> Response {
   office = calendar.of_office()
   database.write(request, caller, (state, tx) => {
+    claim before State.save_case(_, _, saved_id, _, event) {
+      saved_id == id and event == :repair_verified(repair, visit.findings)
+    }
+
+    claim if succeeds { State.save_case returned _ }
+
     var case = access.case_to_change(state, tx, id, :reinspect)
     today = office.date_at(tx.now)
     case.verify(repair, tx.user_id, today) catch refusal { fail explained(refusal) }
