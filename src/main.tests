@@ -507,6 +507,50 @@ test "a history says who took each step, when, and what it was" with scenarios {
   })
 }
 
+test "a certificate and its case say what's on record" with scenarios {
+  with_server(() => {
+    office = open_office()
+    case = office.eventful_case()
+    id = case.trim_prefix("/cases/")
+    wait(day * 60)
+
+    certificate = json.object()
+      .put("case_id", id)
+      .put("owner_id", "olga")
+      .put("address", "1 olga Street")
+      .put("description", "The fire escape is loose.")
+      .put("severity", "hazardous")
+      .put("cited_on", "2027-03-01")
+      .put("repair", 2)
+      .put("verified_by", "sam")
+      .put("issued_on", "2027-03-06")
+      .finish()
+    shown = json.object()
+      .put("id", id)
+      .put("owner_id", "olga")
+      .put("address", "1 olga Street")
+      .put("description", "The fire escape is loose.")
+      .put("severity", "hazardous")
+      .put("cited_by", "ian")
+      .put("cited_on", "2027-03-01")
+      .put("correction_days", 30)
+      .put("extensions", json.parse(`[{"granted_by":"sue","days":7}]`).root().tree())
+      .put("extension_days_left", 13)
+      .put("deadline", "2027-04-07")
+      .put("latest_deadline", "2027-04-20")
+      .put("is_overdue", false)
+      .put("days_overdue", 0)
+      .put("status", "certified")
+      .put("repair_count", 2)
+      .finish()
+    for client in [office.olga, office.sue] {
+      expect client.get("{case}/certificate").body == certificate
+      expect client.get(case).body == shown
+      expect client.get("/cases").json_at("cases.0") == shown
+    }
+  })
+}
+
 test "a long history comes in order, a page at a time" with scenarios {
   with_server(() => {
     office = open_office()

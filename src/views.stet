@@ -29,6 +29,31 @@ pub data CaseView {
 pub CaseView is Json
 
 pub fn of_case(id: Str, case: Case, today: Date) -> CaseView {
+  claim result.id == id
+    and result.owner_id == case.citation.owner_id
+    and result.address == case.citation.address
+    and result.description == case.citation.description
+    and result.severity == case.citation.severity
+    and result.cited_by == case.citation.cited_by
+    and result.cited_on == case.citation.cited_on
+    and result.correction_days == case.citation.terms.correction_days
+    and result.deadline == case.deadline
+    and result.status == case.status
+    and result.repair_count == case.repair_count
+  claim result.extensions.size == case.extensions.size and every i in 0..case.extensions.size {
+    result.extensions[i].granted_by == case.extensions[i].granted_by
+      and result.extensions[i].days == case.extensions[i].days
+  }
+
+  // These don't call Case's methods, so that they'd notice a mistake in one.
+  spec terms = case.citation.terms
+  claim result.extension_days_left == terms.extension_cap_days - case.extensions.sum(it => it.days)
+  claim time.days_between(result.cited_on, result.latest_deadline)
+    == terms.correction_days + terms.extension_cap_days
+  spec days_late = time.days_between(case.deadline, today)
+  claim result.is_overdue == (case.certificate is none and days_late > 0)
+  claim result.days_overdue == if result.is_overdue { days_late } else { 0 }
+
   citation = case.citation
   CaseView {
     id,
@@ -69,6 +94,21 @@ pub data EntryView {
 pub EntryView is Json
 
 pub fn of_entry(entry: Entry) -> EntryView {
+  claim result.at == entry.at and result.by == entry.by
+  claim match entry.event {
+    :cited(deadline) => result.event == "cited" and result.deadline == deadline
+    :extended(days, reason, deadline) => result.event == "extended"
+      and result.days == days
+      and result.reason == reason
+      and result.deadline == deadline
+    :repair_uploaded(repair, account) =>
+      result.event == "repair_uploaded" and result.repair == repair and result.account == account
+    :repair_rejected(repair, findings) =>
+      result.event == "repair_rejected" and result.repair == repair and result.findings == findings
+    :repair_verified(repair, findings) =>
+      result.event == "repair_verified" and result.repair == repair and result.findings == findings
+  }
+
   Entry { at, by, event } = entry
   match event {
     :cited(deadline) => EntryView { event: "cited", at, by, deadline }
@@ -121,6 +161,16 @@ pub CertificateView is Json
 // Returns none until the case's repair has been verified.
 pub fn of_certificate(id: Str, case: Case) -> CertificateView? {
   claim result?.verified_by == case.certificate?.verified_by
+  claim result?.issued_on == case.certificate?.issued_on
+  claim if result is some(shown) {
+    shown.case_id == id
+      and shown.owner_id == case.citation.owner_id
+      and shown.address == case.citation.address
+      and shown.description == case.citation.description
+      and shown.severity == case.citation.severity
+      and shown.cited_on == case.citation.cited_on
+      and shown.repair == case.repair_count
+  }
 
   certificate = try case.certificate
   citation = case.citation
