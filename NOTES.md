@@ -18,6 +18,7 @@
 6. What the office has put on record stays there: no case, extension, repair or certificate is lost or rewritten.
 7. A case's history has each step once, in order, and says truly what was done, by whom and when.
 8. A certificate, like every other reply about a case, says what's on record.
+9. Citations and certificates are dated, and cases fall overdue, by the office's time zone.
 
 ## Other rules
 - Days are calendar days, weekends and holidays included. A case is overdue from the day after its deadline until it's certified.

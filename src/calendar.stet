@@ -6,14 +6,15 @@ import zone { Zone }
 
 pub type Calendar { zone: Zone }
 
+pub fn in_zone(take zone: Zone) -> Calendar { Calendar { zone } }
+
 pub fn from_settings() -> Calendar {
   named = settings.parsed("TIME_ZONE", name => tzdata.load(name), "a zone such as America/New_York")
-  Calendar { zone: named else Zone.new_utc() }
+  in_zone(named else Zone.new_utc())
 }
 
-pub fn Calendar.date_at(self, moment: Moment) -> Date { @zone.to_local(moment).date }
+// The date at `moment`, by the calendar that `main` read. In a change, call this inside it, or a
+// proof of the rules won't know that they use the same calendar.
+pub fn date_at(moment: Moment) -> Date { settings.Given<Calendar>.get().zone.to_local(moment).date }
 
-// The calendar that `main` read.
-pub fn of_office() -> Frozen<Calendar> { settings.Given<Calendar>.get() }
-
-pub fn today() -> Date { of_office().date_at(Clock.now()) }
+pub fn today() -> Date { date_at(Clock.now()) }

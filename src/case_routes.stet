@@ -22,7 +22,6 @@ pub fn add_routes(edit router: http.Router<Text>) {
 data NewCase is Json { owner_id: Text, address: Address, description: Statement, severity: Text }
 
 fn cite(caller: SignedIn<Text>, request: Request, new: NewCase) -> Response {
-  office = calendar.of_office()
   database.write(request, caller, (state, tx) => {
     claim before State.save_case(_, _, _, saved, _) {
       saved.citation.owner_id == new.owner_id
@@ -39,7 +38,7 @@ fn cite(caller: SignedIn<Text>, request: Request, new: NewCase) -> Response {
     }
 
     terms = error.check_field("severity", state.severities.get(new.severity), "isn't in the table")
-    today = office.date_at(tx.now)
+    today = calendar.date_at(tx.now)
     case = Case(Citation {
       owner_id: new.owner_id,
       address: new.address,

@@ -1,6 +1,7 @@
 // These tests run the real server on a simulated network, disk and clock.
 import json
 import tasks
+import time
 import server/access_test { Customer }
 import server/request_search
 import server/scenarios {
@@ -630,6 +631,47 @@ test "a case is listed as overdue from the day after its deadline until it's cer
     expect listed(office.otto, "overdue").is_empty()
     expect [untouched, waiting, certified].map(case => office.olga.get(case).int_at("days_overdue"))
       == [2, 1, 0]
+  })
+}
+
+// ## The office's calendar
+
+// In each zone, a case that's cited as the scene starts is due on 03-31, which ends at this time.
+// New York's clocks go forward in between.
+const zones = [
+  ("America/New_York", "2027-04-01T04:00:00Z"),
+  ("Asia/Kolkata", "2027-03-31T18:30:00Z"),
+  ("Pacific/Kiritimati", "2027-03-31T10:00:00Z"),
+]
+
+test "every reply changes its date at the office's midnight" with scenarios {
+  (zone, midnight) = each(zones)
+  is_late = each(false, true)
+  with_server_in(zone, () => {
+    office = open_office()
+    expect administrator().put("/severities/minor", terms(29, 1)).status() == 200
+    case = office.new_case()
+    extended = "/cases/{cite(office.ian, "otto", "minor").text_at("id")}"
+    day_ends = time.parse(midnight) else panic("that's a time")
+    wait((if is_late { day_ends } else { day_ends - 1m }) - Clock.now())
+    (today, days_overdue) = if is_late { ("2027-04-01", 1) } else { ("2027-03-31", 0) }
+
+    expect cite(office.ian, "otto").text_at("cited_on") == today
+    replies = [
+      extend(office.sue, extended, 1),
+      office.olga.get(case),
+      upload(office.olga, case),
+      reject(office.sue, case),
+      upload(office.olga, case),
+    ]
+
+    for reply in replies { expect reply.int_at("days_overdue") == days_overdue }
+    expect office.olga.get("/cases").int_at("cases.0.days_overdue") == days_overdue
+    expect listed(office.olga, "overdue") == if is_late { [case] } else { [] }
+    expect listed(office.sue, "overdue") == if is_late { [case, extended] } else { [] }
+
+    expect verify(office.sue, case, 2).status() == 201
+    expect office.olga.get("{case}/certificate").text_at("issued_on") == today
   })
 }
 

@@ -3,6 +3,7 @@ import error
 import server/private_rows { Private }
 import server/saved_state { Tx }
 import server/store
+import ./calendar
 import ./history { Entry, Event }
 import ./listing { CaseIndexes }
 import ./person { Person, Role }
@@ -46,6 +47,7 @@ pub fn State.save_case(edit self, tx: Tx, id: Str, case: Case, take event: Event
   claim @cases.differs_only_at(old @cases, id)
   claim @cases.row(id) is some(stored) and identical(unlocked(stored), case)
   spec next = (id, (old @history).count_under(id) + 1)
+  claim @history.count_under(id) == next.1
   claim @history.differs_only_at(old @history, next)
   claim @history.row(next) is some(stored)
     and unlocked(stored) == Entry { at: tx.now, by: tx.user_id, event: old event }
@@ -153,6 +155,17 @@ pub State is saved_state.Stored {
       }),
     )
     proved require kept_verifying
+
+    today = calendar.date_at(tx.now)
+    kept_dates = tx.keeps_rule(
+      "a citation or a certificate has the office's date",
+      cases.all_changes(before.cases, (_, was, now) => {
+        case = unlocked(now else return true)
+        (was is not none or case.citation.cited_on == today)
+          and (case.certificate is none or case.certificate?.issued_on == today)
+      }),
+    )
+    proved require kept_dates
 
     kept_certificates = tx.keeps_rule(
       "a certified case never changes",

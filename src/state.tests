@@ -1,7 +1,12 @@
 // These tests break each rule in `State.rules` on purpose. The routes never do, so nothing else
 // would notice if a rule were weakened or removed.
+import settings
 import time { Date }
+import tzdata
 import ./violation { Citation }
+
+with settings.Given =
+  settings.give(calendar.in_zone(tzdata.load("Pacific/Honolulu") else panic("that's a zone")))
 
 const administrator = "ADMIN_TOKEN"
 
@@ -50,7 +55,8 @@ test "an owner stays an owner, and staff stay staff" {
   expect broken_rule(administrator, office(), state => state.people.remove("ian")) == rule
 }
 
-const today = time.date(Moment.epoch())
+// Every change here is made at midnight in UTC, when it's still the day before in Honolulu.
+const today = time.date(Moment.epoch() - 24h)
 
 const citation = Citation {
   owner_id: "olga",
@@ -210,6 +216,18 @@ test "staff who granted no extension verify an uploaded repair, in their own nam
   var rejected = copy waiting
   rejected.reject(1)
   expect broken_by_case("ian", rejected, verified_by("ian", waiting)) == rule
+}
+
+test "a citation or a certificate has the office's date" {
+  rule = "a citation or a certificate has the office's date"
+  waiting = repaired(Case(citation))
+  for wrong_day in [day(-1), day(1)] {
+    expect broken_by_case("ian", none, Case(Citation { ..citation, cited_on: wrong_day })) == rule
+
+    var misdated = copy waiting
+    misdated.verify(1, "ian", wrong_day)
+    expect broken_by_case("ian", waiting, misdated) == rule
+  }
 }
 
 test "a certified case never changes" {

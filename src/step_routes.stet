@@ -23,7 +23,6 @@ pub fn add_routes(edit router: http.Router<Text>) {
 data NewExtension is Json { days: ExtraDays, reason: Statement }
 
 fn extend(caller: SignedIn<Text>, request: Request, id: Str, new: NewExtension) -> Response {
-  office = calendar.of_office()
   database.write(request, caller, (state, tx) => {
     claim before State.save_case(_, _, saved_id, _, event) {
       saved_id == id
@@ -37,14 +36,13 @@ fn extend(caller: SignedIn<Text>, request: Request, id: Str, new: NewExtension) 
     var case = access.case_to_change(state, tx, id, :extend)
     case.extend(tx.user_id, new.days) catch refusal { fail explained(refusal) }
     state.save_case(tx, id, case, :extended(new.days, new.reason, case.deadline))
-    http.json_of(201, views.of_case(id, case, office.date_at(tx.now)))
+    http.json_of(201, views.of_case(id, case, calendar.date_at(tx.now)))
   })
 }
 
 data NewRepair is Json { account: Statement }
 
 fn upload_repair(caller: SignedIn<Text>, request: Request, id: Str, new: NewRepair) -> Response {
-  office = calendar.of_office()
   database.write(request, caller, (state, tx) => {
     claim before State.save_case(_, _, saved_id, _, event) {
       saved_id == id and event is :repair_uploaded(_, account) and account == new.account
@@ -55,7 +53,7 @@ fn upload_repair(caller: SignedIn<Text>, request: Request, id: Str, new: NewRepa
     var case = access.case_to_change(state, tx, id, :upload_repair)
     case.upload_repair() catch refusal { fail explained(refusal) }
     state.save_case(tx, id, case, :repair_uploaded(case.repair_count, new.account))
-    http.json_of(201, views.of_case(id, case, office.date_at(tx.now)))
+    http.json_of(201, views.of_case(id, case, calendar.date_at(tx.now)))
   })
 }
 
@@ -68,7 +66,6 @@ fn reject(
   repair: Int,
   visit: Reinspection,
 ) -> Response {
-  office = calendar.of_office()
   database.write(request, caller, (state, tx) => {
     claim before State.save_case(_, _, saved_id, _, event) {
       saved_id == id and event == :repair_rejected(repair, visit.findings)
@@ -79,7 +76,7 @@ fn reject(
     var case = access.case_to_change(state, tx, id, :reinspect)
     case.reject(repair) catch refusal { fail explained(refusal) }
     state.save_case(tx, id, case, :repair_rejected(repair, visit.findings))
-    http.json_of(201, views.of_case(id, case, office.date_at(tx.now)))
+    http.json_of(201, views.of_case(id, case, calendar.date_at(tx.now)))
   })
 }
 
@@ -90,7 +87,6 @@ fn verify(
   repair: Int,
   visit: Reinspection,
 ) -> Response {
-  office = calendar.of_office()
   database.write(request, caller, (state, tx) => {
     claim before State.save_case(_, _, saved_id, _, event) {
       saved_id == id and event == :repair_verified(repair, visit.findings)
@@ -99,7 +95,7 @@ fn verify(
     claim if succeeds { State.save_case returned _ }
 
     var case = access.case_to_change(state, tx, id, :reinspect)
-    today = office.date_at(tx.now)
+    today = calendar.date_at(tx.now)
     case.verify(repair, tx.user_id, today) catch refusal { fail explained(refusal) }
     state.save_case(tx, id, case, :repair_verified(repair, visit.findings))
     http.json_of(201, views.of_case(id, case, today))

@@ -88,6 +88,8 @@ pub fn Case.extend(edit self, granted_by: Str, days: ExtraDays) {
         <= @citation.terms.extension_cap_days)
   claim if succeeds {
     @extensions == old @extensions + [Extension { granted_by, days }]
+      and time.days_between(old @deadline, @deadline) == days
+      and @certificate is none
   }
 
   claim identical(self, Case { ..old self, deadline: @deadline, extensions: @extensions })
