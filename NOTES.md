@@ -19,6 +19,7 @@
 7. A case's history has each step once, in order, and says truly what was done, by whom and when.
 8. A certificate, like every other reply about a case, says what's on record.
 9. Citations and certificates are dated, and cases fall overdue, by the office's time zone.
+10. A list has every case that it's for and that its reader may see, once, and no other.
 
 ## Other rules
 - Days are calendar days, weekends and holidays included. A case is overdue from the day after its deadline until it's certified.

@@ -51,6 +51,8 @@ pub fn Viewer.permit(self, action: Action) {
 
 // Whose cases the viewer's lists are drawn from.
 pub fn Viewer.listed_owner(self) -> Text {
+  claim result == if @role is some(:inspector | :supervisor) { listing.every_owner } else { @id }
+
   if may(@role, @is_administrator, :see_every_case) { listing.every_owner } else { @id }
 }
 

@@ -26,6 +26,13 @@ pub CaseIndexes is store.Indexes<Text, Private<Case>> {
 // A case becomes overdue without being saved again. So every case that could be is filed under
 // `overdue`, and a list of those stops before today.
 fn selections_of(case: Case) -> List<Selection> {
+  claim result.has(:all)
+  claim result.has(:open) == (case.status is :open)
+  claim result.has(:awaiting_reinspection) == (case.status is :awaiting_reinspection)
+  claim result.has(:certified) == (case.certificate is not none)
+  claim result.has(:overdue) == (case.certificate is none)
+  claim every selection in result { result.count(other => other == selection) == 1 }
+
   match case.status {
     :open => [:all, :open, :overdue]
     :awaiting_reinspection => [:all, :awaiting_reinspection, :overdue]

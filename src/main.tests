@@ -615,9 +615,13 @@ test "a case is listed as overdue from the day after its deadline until it's cer
     expect extend(office.sue, waiting, 1).status() == 201
     for case in [waiting, certified] { expect upload(office.olga, case).status() == 201 }
     expect verify(office.ian, certified).status() == 201
-    expect listed(office.sue, "open") == [untouched]
-    expect listed(office.sue, "awaiting_reinspection") == [waiting]
-    expect listed(office.sue, "certified") == [certified]
+    for client in [office.sue, office.olga] {
+      expect listed(client, "open") == [untouched]
+      expect listed(client, "awaiting_reinspection") == [waiting]
+      expect listed(client, "certified") == [certified]
+      expect listed(client, "all") == [untouched, certified, waiting]
+      expect client.get("/cases").body == client.get("/cases?show=all").body
+    }
 
     wait(day * 30)
     expect listed(office.sue, "overdue").is_empty()
