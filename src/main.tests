@@ -1,7 +1,8 @@
 // These tests run the real server on a simulated network, disk and clock.
 import json
+import random
 import tasks
-import time
+import time { Date }
 import server/access_test { Customer }
 import server/request_search
 import server/scenarios {
@@ -798,5 +799,244 @@ test "another owner can't tell that Olga was cited" with scenarios {
       () => cite(office.ian, "olga"),
     )
     worlds.also_get(["/cases?limit=1", "/cases?show=open"])
+  })
+}
+
+// ## A plain model of the office
+//
+// It's written from SPEC.md and NOTES.md, and uses none of the server's code, so that one mistake
+// can't be in both. It keeps only each case's history, and works everything else out from that.
+
+type Who = ian | ivy | sue | olga | otto
+
+fn Who.is_staff(self) -> Bool { self is :ian | :ivy | :sue }
+
+data Step is json.Json {
+  event: Text,
+  by: Text,
+  days: Int? = none,
+  deadline: Date? = none,
+  repair: Int? = none,
+}
+
+data ModelCase {
+  id: Text,
+  owner: Who,
+  cited_on: Date,
+  correction_days: Int,
+  cap: Int,
+  steps: List<Step> = [],
+  issued_on: Date? = none,
+}
+
+fn days_after(date: Date, days: Int) -> Date { date.plus_days(days) else panic("that's a date") }
+
+fn ModelCase.count(self, event: Str) -> Int { @steps.count(step => step.event == event) }
+
+fn ModelCase.extra_days(self) -> Int { @steps.sum(step => step.days else 0) }
+
+fn ModelCase.deadline(self) -> Date { days_after(@cited_on, @correction_days + @extra_days()) }
+
+fn ModelCase.status(self) -> Str {
+  if @count("repair_verified") > 0 { return "certified" }
+  if @count("repair_uploaded") > @count("repair_rejected") {
+    "awaiting_reinspection"
+  } else {
+    "open"
+  }
+}
+
+type Request = extend(days: Int) | upload | reject(repair: Int) | verify(repair: Int)
+
+// Returns the error that the request should get, or none if it should be accepted.
+fn ModelCase.refusal(self, who: Who, request: Request) -> Str? {
+  if who.is_staff() == (request is :upload) { return "not_allowed" }
+  if not who.is_staff() and who != @owner { return "not_found" }
+  if @status() == "certified" { return "already_certified" }
+
+  is_waiting = @status() == "awaiting_reinspection"
+  has_extended = @steps.any(step => step.event == "extended" and step.by == who.name)
+  match request {
+    :extend(days) if @extra_days() + days > @cap => "past_cap"
+    :upload if is_waiting => "repair_pending"
+    :reject(repair) | :verify(repair) if not is_waiting or repair != @count("repair_uploaded") =>
+      "repair_not_pending"
+    :verify(_) if has_extended => "not_independent"
+    else => none
+  }
+}
+
+fn ModelCase.record(edit self, who: Who, request: Request, today: Date) {
+  by = who.name
+  @steps.push(match request {
+    :extend(days) => Step { event: "extended", by, days, deadline: days_after(@deadline(), days) }
+    :upload => Step { event: "repair_uploaded", by, repair: @count("repair_uploaded") + 1 }
+    :reject(repair) => Step { event: "repair_rejected", by, repair }
+    :verify(repair) => Step { event: "repair_verified", by, repair }
+  })
+
+  if request is :verify(_) { @issued_on = today }
+}
+
+// The fields of a reply about a case that depend on what has happened to it.
+data Standing is json.Json {
+  id: Text,
+  owner_id: Text,
+  cited_on: Date,
+  deadline: Date,
+  extension_days_left: Int,
+  is_overdue: Bool,
+  days_overdue: Int,
+  status: Text,
+  repair_count: Int,
+}
+
+fn ModelCase.standing(self, today: Date) -> Standing {
+  days_overdue = if @status() == "certified" {
+    0
+  } else {
+    max(time.days_between(@deadline(), today), 0)
+  }
+
+  Standing {
+    id: @id,
+    owner_id: @owner.name,
+    cited_on: @cited_on,
+    deadline: @deadline(),
+    extension_days_left: @cap - @extra_days(),
+    is_overdue: days_overdue > 0,
+    days_overdue,
+    status: @status(),
+    repair_count: @count("repair_uploaded"),
+  }
+}
+
+// `clients` is in the order of Who, and `cases` in the order that they were cited.
+data Model {
+  clients: List<TestClient>,
+  utc_offset: Duration,
+  correction_days: Int = 1,
+  cap: Int = 3,
+  cases: List<ModelCase> = [],
+}
+
+fn Model.today(self) -> Date { time.date(Clock.now() + @utc_offset) }
+
+fn Model.set_terms(edit self, correction_days: Int, cap: Int) {
+  expect administrator().put("/severities/hazardous", terms(correction_days, cap)).status() == 200
+  @correction_days = correction_days
+  @cap = cap
+}
+
+fn Model.add_case(edit self, who: Who, owner: Who) {
+  reply = cite(@clients[Int(who)], owner.name)
+  status = if who is not :ian | :ivy { 403 } else if owner.is_staff() { 400 } else { 201 }
+  expect reply.status() == status
+  if status != 201 { return }
+
+  var case = ModelCase {
+    id: reply.text_at("id"),
+    owner,
+    cited_on: @today(),
+    correction_days: @correction_days,
+    cap: @cap,
+  }
+
+  case.steps.push(Step { event: "cited", by: who.name, deadline: case.deadline() })
+  expect json.decode<Standing>(reply.body) == case.standing(@today())
+  @cases.push(case)
+}
+
+fn Model.send(edit self, who: Who, at: Int, request: Request) {
+  (client, path, today) = (copy @clients[Int(who)], "/cases/{@cases[at].id}", @today())
+  reply = match request {
+    :extend(days) => extend(client, path, days)
+    :upload => upload(client, path)
+    :reject(repair) => reject(client, path, repair)
+    :verify(repair) => verify(client, path, repair)
+  }
+
+  if @cases[at].refusal(who, request) is some(refusal) {
+    expect reply.text_at("error") == refusal
+  } else {
+    @cases[at].record(who, request, today)
+    expect reply.status() == 201
+    expect json.decode<Standing>(reply.body) == @cases[at].standing(today)
+  }
+}
+
+data Steps is json.Json { history: List<Step> }
+
+// Expects each list, case, history and certificate that `who` asks for to be as the model has it.
+fn Model.compare(self, who: Who) {
+  (client, today) = (@clients[Int(who)], @today())
+  visible = @cases.filter(case => who.is_staff() or case.owner == who)
+  in_order = visible.map(case => case.standing(today)).sorted_by(case => case.deadline)
+  for show in ["all", "open", "awaiting_reinspection", "certified", "overdue"] {
+    wanted = in_order.filter(
+      case => show == "all" or show == case.status or (show == "overdue" and case.is_overdue)
+    )
+    expect listed(client, show) == wanted.map(case => "/cases/{case.id}")
+  }
+
+  for case in visible {
+    path = "/cases/{case.id}"
+    expect json.decode<Standing>(client.get(path).body) == case.standing(today)
+    expect json.decode<Steps>(client.get("{path}/history").body).history == case.steps
+    certificate = client.get("{path}/certificate")
+    match case.issued_on {
+      some(date) => {
+        expect certificate.text_at("issued_on") == "{date}"
+        expect certificate.text_at("verified_by") == case.steps.last()?.by
+      }
+      none => expect certificate.status() == 404
+    }
+  }
+}
+
+// Picks a step that's usually allowed, since most that are picked blindly would be refused.
+fn Model.act(edit self, edit rng: random.Rng) {
+  at = rng.below(@cases.size)
+  anyone = Who.all[rng.below(5)]
+  is_blind = rng.below(6) == 0
+  staff = if is_blind { anyone } else { Who.all[rng.below(3)] }
+  owner = if is_blind { anyone } else { @cases[at].owner }
+  repair = if is_blind { rng.below(3) } else { @cases[at].count("repair_uploaded") }
+  match rng.below(20) {
+    0..=1 =>
+      @add_case(staff, if is_blind { Who.all[rng.below(5)] } else { Who.all[3 + rng.below(2)] })
+    2..=5 => @send(staff, at, :extend(1 + rng.below(2)))
+    6..=10 => @send(owner, at, :upload)
+    11..=12 => @send(staff, at, :reject(repair))
+    13..=14 => @send(staff, at, :verify(repair))
+    15 => @set_terms(rng.below(3), rng.below(5))
+    16..=18 => wait(hour * (1 + rng.below(30)))
+    else => {
+      power_loss()
+      start([])
+    }
+  }
+}
+
+test "the server agrees with a plain model of the office" (seed: u64) with scenarios {
+  set_time_limit(5m)
+  var rng = random.new(seed)
+  (zone, utc_offset) = [("Pacific/Honolulu", -10h), ("Asia/Tokyo", 9h)][rng.below(2)]
+  with_server_in(zone, () => {
+    roles = ["inspector", "inspector", "supervisor", "owner", "owner"]
+    var model = Model {
+      clients: Who.all.map(who => add_person(who.name, roles[Int(who)])),
+      utc_offset,
+    }
+
+    model.set_terms(1, 3)
+    model.add_case(:ian, :olga)
+    model.add_case(:ivy, :otto)
+    for _ in 0..6 {
+      for _ in 0..6 { model.act(edit rng) }
+      model.compare(Who.all[rng.below(5)])
+    }
+
+    for who in [Who.sue, :olga, :otto] { model.compare(who) }
   })
 }
