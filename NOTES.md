@@ -14,7 +14,7 @@
 2. No series of extensions carries a case past its cap.
 3. A certificate issues only when a repair is verified by an inspector or a supervisor who granted none of that case's extensions.
 4. Uploading a repair never closes a case or moves its deadline.
-5. No other owner can see or change my cases.
+5. No other owner can see or change my cases, or tell that they exist.
 6. What the office has put on record stays there: no case, extension, repair or certificate is lost or rewritten.
 7. A case's history has each step once, in order, and says truly what was done, by whom and when.
 8. A certificate, like every other reply about a case, says what's on record.

@@ -1,6 +1,7 @@
 // The routes that cite a violation and show cases.
 import error
 import json { Json }
+import time { Date }
 import server/http { Request, Response, SignedIn }
 import server/verbs { Verbs }
 import ./access
@@ -76,14 +77,18 @@ fn list(caller: SignedIn<Text>, request: Request, wanted: CasesWanted) -> CasesP
   })
 }
 
+// The routes below only pass their inputs on to a function that privacy.stet's proof covers, so put
+// any new logic there.
 fn show(caller: SignedIn<Text>, request: Request, id: Str) -> CaseView {
   today = calendar.today()
-  database.read(request, state => {
-    views.of_case(id, access.case(state, access.viewer_for(state, caller), id), today)
-  })
+  database.read(request, state => case_for(state, caller, id, today))
 }
 
-data HistoryPage { history: List<EntryView>, next: Text? }
+pub fn case_for(state: State, caller: SignedIn<Text>, id: Str, today: Date) -> CaseView {
+  views.of_case(id, access.case(state, access.viewer_for(state, caller), id), today)
+}
+
+pub data HistoryPage { history: List<EntryView>, next: Text? }
 HistoryPage is Json { writes_null = true }
 
 fn show_history(
@@ -92,19 +97,28 @@ fn show_history(
   id: Str,
   wanted: PageWanted,
 ) -> HistoryPage {
-  database.read(request, state => {
-    viewer = access.viewer_for(state, caller)
-    _ = access.case(state, viewer, id)  // This fails unless the viewer may see the case.
-    page = state.history.all().under(id).page(wanted.from, wanted.limit, (_, stored) => {
-      views.of_entry(try access.read_row(viewer, stored))
-    })
+  database.read(request, state => history_for(state, caller, id, wanted))
+}
 
-    HistoryPage { history: page.items, next: page.next }
+pub fn history_for(
+  state: State,
+  caller: SignedIn<Text>,
+  id: Str,
+  wanted: PageWanted,
+) -> HistoryPage {
+  viewer = access.viewer_for(state, caller)
+  _ = access.case(state, viewer, id)  // This fails unless the viewer may see the case.
+  page = state.history.all().under(id).page(wanted.from, wanted.limit, (_, stored) => {
+    views.of_entry(try access.read_row(viewer, stored))
   })
+
+  HistoryPage { history: page.items, next: page.next }
 }
 
 fn show_certificate(caller: SignedIn<Text>, request: Request, id: Str) -> CertificateView {
-  database.read(request, state => {
-    error.found(views.of_certificate(id, access.case(state, access.viewer_for(state, caller), id)))
-  })
+  database.read(request, state => certificate_for(state, caller, id))
+}
+
+pub fn certificate_for(state: State, caller: SignedIn<Text>, id: Str) -> CertificateView {
+  error.found(views.of_certificate(id, access.case(state, access.viewer_for(state, caller), id)))
 }

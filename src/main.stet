@@ -16,13 +16,16 @@ import server/saved_state
 import ./access
 import ./calendar
 import ./case_routes
+import ./listing
 import ./person_routes
+import ./privacy
 import ./severity_routes
 import ./state { administrator_role, database }
 import ./step_routes
 
 // A route can look inside a stored case or its history only through `access.read_row`.
 claim never uses private_rows.read_as except [access.read_row, state.State.rules]
+claim never uses private_rows.Private.read_for_index except [listing.CaseIndexes.add_keys]
 
 fn add_routes(edit router: http.Router<Text>) {
   case_routes.add_routes(edit router)

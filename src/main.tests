@@ -802,6 +802,29 @@ test "another owner can't tell that Olga was cited" with scenarios {
   })
 }
 
+test "another owner can't tell how far Olga's case has come" with scenarios {
+  status = each("open", "awaiting_reinspection", "certified")
+  two_worlds.run(with_server, worlds => {
+    office = open_office()
+    expect cite(office.ian, "otto").status() == 201
+    _ = worlds.secretly(owner: office.olga, outsiders: [office.otto, anonymous()], () => {
+      cited = cite(office.ian, "olga")
+      case = "/cases/{cited.text_at("id")}"
+      expect extend(office.sue, case, 1).status() == 201
+      if status != "open" { expect upload(office.olga, case).status() == 201 }
+      if status == "certified" { expect verify(office.ian, case).status() == 201 }
+      cited
+    })
+
+    // Otto is cited both before and after her, and his cases fall overdue.
+    expect cite(office.ian, "otto").status() == 201
+    wait(day * 60)
+    for show in ["all", "open", "awaiting_reinspection", "certified", "overdue"] {
+      worlds.also_get(["/cases?show={show}&limit=1", "/cases?show={show}&limit=2"])
+    }
+  })
+}
+
 // ## A plain model of the office
 //
 // It's written from SPEC.md and NOTES.md, and uses none of the server's code, so that one mistake
