@@ -6,7 +6,7 @@ import time { Date }
 import server/access_test { Customer }
 import server/request_search
 import server/scenarios {
-  power_loss, start, TestClient, Reply, anonymous, as_user, day, hour, wait,
+  power_loss, run_command, start, TestClient, Reply, anonymous, as_user, day, hour, wait,
 }
 import server/two_worlds
 
@@ -37,6 +37,19 @@ fn terms(correction_days: Int, extension_cap_days: Int) -> Text {
     .put("correction_days", correction_days)
     .put("extension_cap_days", extension_cap_days)
     .finish()
+}
+
+test "the server won't start with a weak token for the administrator, or an unknown zone"
+    with scenarios {
+  (environment, at_fault) = each(
+    (List<Text>(), "ADMIN_TOKEN"),
+    (["ADMIN_TOKEN={"a".repeat(15)}"], "ADMIN_TOKEN"),
+    (["ADMIN_TOKEN={administrator_token}", "TIME_ZONE=America/Gotham"], "TIME_ZONE"),
+  )
+  scenarios.run(main, autostart: false, settings: environment.map(it => it[..]), () => {
+    ended = run_command("")
+    expect ended.exit_code == 2 and ended.stderr.contains(at_fault)
+  })
 }
 
 // ## Severities
@@ -123,6 +136,17 @@ test "a role changes only within the staff" with scenarios {
     expect ian.get("/me").text_at("role") == "supervisor"
     expect administrator().put("/people/ian/role", `{"role":"owner"}`).status() == 409
     expect administrator().put("/people/olga/role", `{"role":"inspector"}`).status() == 409
+  })
+}
+
+test "a token doesn't expire, and a revoked person's id stays taken" with scenarios {
+  with_server(() => {
+    (ian, _) = (add_person("ian", "inspector"), add_person("sue", "supervisor"))
+    expect administrator().delete("/people/sue/token").status() == 204
+    wait(day * 400)
+    expect ian.get("/me").text_at("id") == "ian"
+    expect administrator().post("/people", new_person("sue", "supervisor")).text_at("error")
+      == "id_taken"
   })
 }
 
@@ -636,6 +660,79 @@ test "a case is listed as overdue from the day after its deadline until it's cer
     expect listed(office.otto, "overdue").is_empty()
     expect [untouched, waiting, certified].map(case => office.olga.get(case).int_at("days_overdue"))
       == [2, 1, 0]
+  })
+}
+
+// ## Limits
+
+// Expects `send` to refuse a blank text and one that's a character too long, and then to accept the
+// longest. Its characters take two bytes each, so a limit that counted bytes would fail.
+fn expect_text_limit(limit: Int, send: fn(Str) -> Reply) {
+  for text in ["", " \n", "é".repeat(limit + 1)] { expect send(text).status() == 400 }
+  expect send("é".repeat(limit)).status() == 201
+}
+
+test "no text may be blank or over its limit" with scenarios {
+  with_server(() => {
+    office = open_office()
+    expect_text_limit(200, name => {
+      person = json.object().put("id", "oona").put("name", name).put("role", "owner")
+      administrator().post("/people", person.finish())
+    })
+
+    for (field, limit, other) in [
+      ("address", 300, "description"),
+      ("description", 10_000, "address"),
+    ] {
+      expect_text_limit(limit, text => {
+        citation = json.object().put("owner_id", "olga").put("severity", "hazardous")
+        office.ian.post("/cases", citation.put(field, text).put(other, "Some text").finish())
+      })
+    }
+
+    case = office.new_case()
+    expect_text_limit(10_000, reason => {
+      office.sue.post(
+        "{case}/extensions",
+        json.object().put("days", 1).put("reason", reason).finish(),
+      )
+    })
+
+    for (client, path, field) in [
+      (office.olga, "repairs", "account"),
+      (office.ian, "repairs/1/rejection", "findings"),
+      (office.olga, "repairs", "account"),
+      (office.ian, "repairs/2/verification", "findings"),
+    ] {
+      expect_text_limit(10_000, text => {
+        client.post("{case}/{path}", json.object().put(field, text).finish())
+      })
+    }
+  })
+}
+
+test "an id or a severity's name is up to 64 lower-case letters, digits, - or _" with scenarios {
+  with_server(() => {
+    for name in ["a".repeat(64), "az-09_"] {
+      expect administrator().post("/people", new_person(name, "owner")).status() == 201
+      expect administrator().put("/severities/{name}", terms(1, 1)).status() == 200
+    }
+
+    for name in ["a".repeat(65), "Minor", "a.b"] {
+      expect administrator().post("/people", new_person(name, "owner")).status() == 400
+      expect administrator().put("/severities/{name}", terms(1, 1)).status() == 404
+    }
+  })
+}
+
+test "a page has from 1 to 200 items" with scenarios {
+  with_server(() => {
+    office = open_office()
+    for path in ["/cases", "{office.new_case()}/history", "/people"] {
+      for (limit, status) in [(0, 400), (1, 200), (200, 200), (201, 400)] {
+        expect office.sue.get("{path}?limit={limit}").status() == status
+      }
+    }
   })
 }
 
