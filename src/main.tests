@@ -900,6 +900,7 @@ test "another owner can't tell that Olga was cited" with scenarios {
 }
 
 test "another owner can't tell how far Olga's case has come" with scenarios {
+  set_time_limit(120s)
   status = each("open", "awaiting_reinspection", "certified")
   two_worlds.run(with_server, worlds => {
     office = open_office()
