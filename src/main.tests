@@ -663,6 +663,30 @@ test "a case is listed as overdue from the day after its deadline until it's cer
   })
 }
 
+test "staff who extend each case as they page through a list extend it once" with scenarios {
+  with_server(() => {
+    office = open_office()
+    cases = List.filled_by(3, _ => office.new_case())
+    var extended = List<Text>(), from = ""
+    for _ in cases {
+      page = office.sue.get("/cases?show=open&limit=2&from={from}")
+      for i in 0..page.int_at("cases.size") {
+        case = "/cases/{page.text_at("cases.{i}.id")}"
+        expect extend(office.sue, case, 5).status() == 201
+        extended.push(case)
+      }
+
+      if page.json_at("next") == "null" { break }
+      from = page.text_at("next")
+    }
+
+    expect extended == cases
+    for case in cases {
+      expect office.olga.get(case).int_at("extension_days_left") == 15
+    }
+  })
+}
+
 // ## Limits
 
 // Expects `send` to refuse a blank text and one that's a character too long, and then to accept the
