@@ -1065,6 +1065,11 @@ data Model {
   cases: List<ModelCase> = [],
 }
 
+fn Model.new(utc_offset: Duration) -> Model {
+  roles = ["inspector", "inspector", "supervisor", "owner", "owner"]
+  Model { clients: Who.all.map(who => add_person(who.name, roles[Int(who)])), utc_offset }
+}
+
 fn Model.today(self) -> Date { time.date(Clock.now() + @utc_offset) }
 
 fn Model.set_terms(edit self, correction_days: Int, cap: Int) {
@@ -1110,21 +1115,25 @@ fn Model.send(edit self, who: Who, at: Int, request: Request) {
   }
 }
 
+// The cases that belong in this list of `who`'s, earliest deadline first.
+fn Model.list(self, who: Who, show: Str) -> List<Standing> {
+  @cases
+    .filter(case => who.is_staff() or case.owner == who)
+    .map(case => case.standing(@today()))
+    .filter(case => show == "all" or show == case.status or (show == "overdue" and case.is_overdue))
+    .sorted_by(case => case.deadline)
+}
+
 data Steps is json.Json { history: List<Step> }
 
 // Expects each list, case, history and certificate that `who` asks for to be as the model has it.
 fn Model.compare(self, who: Who) {
   (client, today) = (@clients[Int(who)], @today())
-  visible = @cases.filter(case => who.is_staff() or case.owner == who)
-  in_order = visible.map(case => case.standing(today)).sorted_by(case => case.deadline)
   for show in ["all", "open", "awaiting_reinspection", "certified", "overdue"] {
-    wanted = in_order.filter(
-      case => show == "all" or show == case.status or (show == "overdue" and case.is_overdue)
-    )
-    expect listed(client, show) == wanted.map(case => "/cases/{case.id}")
+    expect listed(client, show) == @list(who, show).map(case => "/cases/{case.id}")
   }
 
-  for case in visible {
+  for case in @cases.filter(case => who.is_staff() or case.owner == who) {
     path = "/cases/{case.id}"
     expect json.decode<Standing>(client.get(path).body) == case.standing(today)
     expect json.decode<Steps>(client.get("{path}/history").body).history == case.steps
@@ -1168,12 +1177,7 @@ test "the server agrees with a plain model of the office" (seed: u64) with scena
   var rng = random.new(seed)
   (zone, utc_offset) = [("Pacific/Honolulu", -10h), ("Asia/Tokyo", 9h)][rng.below(2)]
   with_server_in(zone, () => {
-    roles = ["inspector", "inspector", "supervisor", "owner", "owner"]
-    var model = Model {
-      clients: Who.all.map(who => add_person(who.name, roles[Int(who)])),
-      utc_offset,
-    }
-
+    var model = Model(utc_offset)
     model.set_terms(1, 3)
     model.add_case(:ian, :olga)
     model.add_case(:ivy, :otto)
@@ -1183,5 +1187,58 @@ test "the server agrees with a plain model of the office" (seed: u64) with scena
     }
 
     for who in [Who.sue, :olga, :otto] { model.compare(who) }
+  })
+}
+
+data Standings is json.Json { cases: List<Standing>, next: Text? }
+
+// Reads a list to its end, while the office goes on working between its pages. A case's place in it
+// is set by the deadline that it had at the first page, or that it's cited with after that.
+fn Model.page_while_busy(edit self, edit rng: random.Rng, who: Who, show: Str) {
+  first_deadlines = Map.of(@cases, case => (case.id, case.deadline()))
+  var always_listed = @cases.map(case => case.id), shown = List<Text>(), from = ""
+  var places = List<(Date, Text)>()
+  loop {
+    listed_now = @list(who, show)
+    always_listed.retain(id => listed_now.any(case => case.id == id))
+
+    limit = 1 + rng.below(2)
+    reply = @clients[Int(who)].get("/cases?show={show}&limit={limit}&from={from}")
+    page = json.decode<Standings>(reply.body)
+    expect page.cases.size == limit or (page.cases.size < limit and page.next is none)
+    for case in page.cases {
+      expect listed_now.has(case) and not shown.has(case.id)
+      shown.push(case.id)
+      cited = @cases.first_where(it => it.id == case.id) else panic("it's in the list")
+      deadline = first_deadlines.get(case.id) else days_after(cited.cited_on, cited.correction_days)
+      places.push((deadline, case.id))
+    }
+
+    from = page.next else break
+    @act(edit rng)
+    for _ in 0..2 {
+      @send(:sue, rng.below(@cases.size), :extend(1 + rng.below(2)))
+    }
+  }
+
+  expect places.is_sorted() and always_listed.all(id => shown.has(id))
+}
+
+test "whatever happens between its pages, a list has each case once and in order" (seed: u64)
+    with scenarios {
+  set_time_limit(5m)
+  var rng = random.new(seed)
+  with_server(() => {
+    var model = Model(0s)
+    for _ in 0..8 {
+      model.set_terms(rng.below(4), 30)
+      model.add_case(:ian, if rng.below(4) == 0 { :otto } else { :olga })
+    }
+
+    wait(day * rng.below(12))
+    for _ in 0..8 { model.act(edit rng) }
+    for show in ["overdue", "open", "awaiting_reinspection", "certified", "all"] {
+      model.page_while_busy(edit rng, if rng.below(2) == 0 { :sue } else { :olga }, show)
+    }
   })
 }
