@@ -30,6 +30,8 @@
 - A late repair can still be uploaded and verified.
 - Supervisors don't cite.
 - An owner sees all of their case's history, with the ids of the staff who acted. Another owner's case gets 404.
+- A case that's extended while someone pages through a list keeps its place until they reach the end, and is shown with its new deadline. One that joins or leaves the list meanwhile may or may not be shown.
+- A `from` that can't be read, or that's from another list, gets the first page. A page of long items can end before its `limit`, so only a null `next` ends a list.
 - People are never removed, so an id is never reused. Someone who leaves has their token revoked. A token doesn't expire.
 - A role can change between inspector and supervisor, but not to or from owner.
 - A severity's days and its cap are each from 0 to 3,650. Its name, like a person's id, is up to 64 lower-case letters, digits, `-` or `_`.

@@ -6,6 +6,7 @@ import server/http { Request, Response, SignedIn }
 import server/verbs { Verbs }
 import ./access
 import ./calendar
+import ./case_list { CasesPage }
 import ./listing { Selection }
 import ./paging { PageSize, PageWanted }
 import ./state { database, State }
@@ -52,28 +53,18 @@ fn cite(caller: SignedIn<Text>, request: Request, new: NewCase) -> Response {
 
     id = tx.new_id()
     if state.cases.has(id) { panic("a new id is unused") }
-    state.save_case(tx, id, case, :cited(case.deadline))
+    state.save_case(edit tx, id, case, :cited(case.deadline))
     http.json_of(201, views.of_case(id, case, today))
   })
 }
 
 data CasesWanted is http.Query { show: Selection = :all, from: Text = "", limit: PageSize = 50 }
 
-data CasesPage { cases: List<CaseView>, next: Text? }
-CasesPage is Json { writes_null = true }
-
 fn list(caller: SignedIn<Text>, request: Request, wanted: CasesWanted) -> CasesPage {
   today = calendar.today()
   database.read(request, state => {
     viewer = access.viewer_for(state, caller)
-    (owner_id, selection) = (viewer.listed_owner(), wanted.show.name)
-    var rows = state.cases.all_by(it => it.listed).under((owner_id, selection))
-    if wanted.show is :overdue { rows = rows.before((owner_id, selection, today)) }
-    page = rows.page(wanted.from, wanted.limit, (id, stored) => {
-      views.of_case(id, try access.read_row(viewer, stored), today)
-    })
-
-    CasesPage { cases: page.items, next: page.next }
+    case_list.page(state, viewer, wanted.show, wanted.from, wanted.limit, today)
   })
 }
 

@@ -10,7 +10,9 @@ pub type Event =
   | repair_rejected(repair: Int, findings: Text)
   | repair_verified(repair: Int, findings: Text)
 
-pub data Entry { at: Moment, by: Text, event: Event }
+// `id` puts the entries of all cases in order, which `at` can't, since a clock may stand still or
+// go back. The oldest entries have none, and come before all the others.
+pub data Entry { at: Moment, by: Text, event: Event, id: Text? = none }
 
 // Returns true if this event is what took a case from `was` to `now`, and nothing else happened.
 // `was` is none for a new case.

@@ -1,25 +1,49 @@
-// The index by which cases are listed, earliest deadline first. Every list is one range of it, so
-// no list scans cases that it won't show.
+// The indexes by which case_list.stet lists cases, earliest deadline first. Every list is one range
+// of them, so it doesn't have to scan the office's other cases.
 import time { Date }
 import server/private_rows { Private }
 import server/store
+import ./history { Entry }
 import ./violation { Case }
 
 pub type Selection = all | open | awaiting_reinspection | certified | overdue
 
+pub fn Selection.includes(self, case: Case, today: Date) -> Bool {
+  claim result == match self {
+    :all => true
+    :open => case.status is :open
+    :awaiting_reinspection => case.status is :awaiting_reinspection
+    :certified => case.certificate is not none
+    :overdue => case.certificate is none and today > case.deadline
+  }
+
+  if self is :overdue { case.is_overdue(today) } else { selections_of(case).has(self) }
+}
+
 // In place of an owner's id, this stands for all of them. No id is empty.
 pub const every_owner = ""
 
-// A key is an owner, a Selection's name and the deadline.
-pub data CaseIndexes { listed: store.Index<(Text, Text, Date)> }
+// A key is an owner, a Selection's name, the deadline and the case's id.
+pub data CaseIndexes { listed: store.Index<(Text, Text, Date, Text)> }
 
 pub CaseIndexes is store.Indexes<Text, Private<Case>> {
-  fn add_keys(edit self, _id: Text, stored: Private<Case>) {
+  fn add_keys(edit self, id: Text, stored: Private<Case>) {
     case = stored.read_for_index(@listed)
     (deadline, selections) = (case.deadline, selections_of(case))
     for owner_id in [stored.owner[..], every_owner] {
-      for selection in selections { @listed.add((owner_id, selection.name, deadline)) }
+      for selection in selections { @listed.add((owner_id, selection.name, deadline, id)) }
     }
+  }
+}
+
+// Finds extensions in the order that they were granted. A key is an owner and the entry's id.
+pub data HistoryIndexes { extensions: store.Index<(Text, Text)> }
+
+pub HistoryIndexes is store.Indexes<(Text, Int), Private<Entry>> {
+  fn add_keys(edit self, _key: (Text, Int), stored: Private<Entry>) {
+    entry = stored.read_for_index(@extensions)
+    (:extended(_, _, _), some(id)) = (entry.event, entry.id) else return
+    for owner_id in [stored.owner[..], every_owner] { @extensions.add((owner_id, id)) }
   }
 }
 

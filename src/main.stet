@@ -25,7 +25,11 @@ import ./step_routes
 
 // A route can look inside a stored case or its history only through `access.read_row`.
 claim never uses private_rows.read_as except [access.read_row, state.State.rules]
-claim never uses private_rows.Private.read_for_index except [listing.CaseIndexes.add_keys]
+
+claim never uses private_rows.Private.read_for_index except [
+  listing.CaseIndexes.add_keys,
+  listing.HistoryIndexes.add_keys,
+]
 
 fn add_routes(edit router: http.Router<Text>) {
   case_routes.add_routes(edit router)

@@ -687,6 +687,37 @@ test "staff who extend each case as they page through a list extend it once" wit
   })
 }
 
+test "a cursor that's damaged, or from another list, gets the first page" with scenarios {
+  with_server(() => {
+    office = open_office()
+    for _ in 0..2 { _ = office.new_case() }
+    own = office.olga.get("/cases?limit=1").text_at("next")
+    others = [office.sue.get("/cases?limit=1"), office.olga.get("/cases?show=open&limit=1")]
+    damaged = [own.first_bytes(12), "{own}.1", own.replace("-03-", "-13-"), "...."]
+    for from in others.map(page => page.text_at("next")) + damaged {
+      expect office.olga.get("/cases?from={from}").body == office.olga.get("/cases").body
+    }
+  })
+}
+
+test "a page of long cases ends early, and the next has the rest" with scenarios {
+  with_server(() => {
+    office = open_office()
+    citation = json.object()
+      .put("owner_id", "olga")
+      .put("address", "1 Elm Street")
+      .put("description", "\u{1}".repeat(10_000))  // Each takes six bytes of JSON.
+      .put("severity", "hazardous")
+      .finish()
+    for _ in 0..40 { expect office.ian.post("/cases", citation).status() == 201 }
+
+    first = office.olga.get("/cases")
+    second = office.olga.get("/cases?from={first.text_at("next")}")
+    expect first.int_at("cases.size") == 34 and second.int_at("cases.size") == 6
+    expect second.json_at("next") == "null"
+  })
+}
+
 // ## Limits
 
 // Expects `send` to refuse a blank text and one that's a character too long, and then to accept the
@@ -928,7 +959,7 @@ test "another owner can't tell how far Olga's case has come" with scenarios {
   status = each("open", "awaiting_reinspection", "certified")
   two_worlds.run(with_server, worlds => {
     office = open_office()
-    expect cite(office.ian, "otto").status() == 201
+    expect extend(office.sue, "/cases/{cite(office.ian, "otto").text_at("id")}", 1).status() == 201
     _ = worlds.secretly(owner: office.olga, outsiders: [office.otto, anonymous()], () => {
       cited = cite(office.ian, "olga")
       case = "/cases/{cited.text_at("id")}"

@@ -5,7 +5,7 @@ import server/saved_state { Tx }
 import server/store
 import ./calendar
 import ./history { Entry, Event }
-import ./listing { CaseIndexes }
+import ./listing { CaseIndexes, HistoryIndexes }
 import ./person { Person, Role }
 import ./severity { Terms }
 import ./violation { Case, Extension }
@@ -27,7 +27,8 @@ pub type State {
   pub severities: store.Table<Text, Terms> = store.Table(),
   pub people: store.Table<Text, Person, store.InMemory, PersonIndexes> = store.Table(),
   pub cases: store.Table<Text, Private<Case>, store.InMemory, CaseIndexes> = store.Table(),
-  pub history: store.Table<(Text, Int), Private<Entry>> = store.Table(),
+  pub history: store.Table<(Text, Int), Private<Entry>, store.InMemory, HistoryIndexes> =
+    store.Table(),
 }
 
 pub State is store.Tables
@@ -42,7 +43,7 @@ pub fn State.role_of(self, person_id: Str) -> Role? {
 }
 
 // Saves a new or changed case, and adds what happened to its history.
-pub fn State.save_case(edit self, tx: Tx, id: Str, case: Case, take event: Event) {
+pub fn State.save_case(edit self, edit tx: Tx, id: Str, case: Case, take event: Event) {
   // The proofs of the rules need these claims, though they only repeat the body.
   claim @cases.differs_only_at(old @cases, id)
   claim @cases.row(id) is some(stored) and identical(unlocked(stored), case)
@@ -50,11 +51,14 @@ pub fn State.save_case(edit self, tx: Tx, id: Str, case: Case, take event: Event
   claim @history.count_under(id) == next.1
   claim @history.differs_only_at(old @history, next)
   claim @history.row(next) is some(stored)
-    and unlocked(stored) == Entry { at: tx.now, by: tx.user_id, event: old event }
+    and unlocked(stored).at == tx.now
+    and unlocked(stored).by == tx.user_id
+    and unlocked(stored).event == old event
 
   owner_id = case.citation.owner_id
   @cases.put(id, Private(owner_id, case))
-  entry = Entry { at: tx.now, by: tx.user_id, event }
+  entry_id = tx.new_id()
+  entry = Entry { at: tx.now, by: tx.user_id, event, id: entry_id }
   @history.insert((id, @history.count_under(id) + 1), Private(owner_id, entry))
 }
 

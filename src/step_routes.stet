@@ -35,7 +35,7 @@ fn extend(caller: SignedIn<Text>, request: Request, id: Str, new: NewExtension) 
 
     var case = access.case_to_change(state, tx, id, :extend)
     case.extend(tx.user_id, new.days) catch refusal { fail explained(refusal) }
-    state.save_case(tx, id, case, :extended(new.days, new.reason, case.deadline))
+    state.save_case(edit tx, id, case, :extended(new.days, new.reason, case.deadline))
     http.json_of(201, views.of_case(id, case, calendar.date_at(tx.now)))
   })
 }
@@ -52,7 +52,7 @@ fn upload_repair(caller: SignedIn<Text>, request: Request, id: Str, new: NewRepa
 
     var case = access.case_to_change(state, tx, id, :upload_repair)
     case.upload_repair() catch refusal { fail explained(refusal) }
-    state.save_case(tx, id, case, :repair_uploaded(case.repair_count, new.account))
+    state.save_case(edit tx, id, case, :repair_uploaded(case.repair_count, new.account))
     http.json_of(201, views.of_case(id, case, calendar.date_at(tx.now)))
   })
 }
@@ -75,7 +75,7 @@ fn reject(
 
     var case = access.case_to_change(state, tx, id, :reinspect)
     case.reject(repair) catch refusal { fail explained(refusal) }
-    state.save_case(tx, id, case, :repair_rejected(repair, visit.findings))
+    state.save_case(edit tx, id, case, :repair_rejected(repair, visit.findings))
     http.json_of(201, views.of_case(id, case, calendar.date_at(tx.now)))
   })
 }
@@ -97,7 +97,7 @@ fn verify(
     var case = access.case_to_change(state, tx, id, :reinspect)
     today = calendar.date_at(tx.now)
     case.verify(repair, tx.user_id, today) catch refusal { fail explained(refusal) }
-    state.save_case(tx, id, case, :repair_verified(repair, visit.findings))
+    state.save_case(edit tx, id, case, :repair_verified(repair, visit.findings))
     http.json_of(201, views.of_case(id, case, today))
   })
 }

@@ -109,7 +109,7 @@ pub fn of_entry(entry: Entry) -> EntryView {
       result.event == "repair_verified" and result.repair == repair and result.findings == findings
   }
 
-  Entry { at, by, event } = entry
+  Entry { at, by, event, id: _ } = entry
   match event {
     :cited(deadline) => EntryView { event: "cited", at, by, deadline }
     :extended(days, reason, deadline) => EntryView {

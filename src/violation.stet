@@ -158,7 +158,7 @@ fn Case.check_pending(self, repair: Int) {
   if @status is :open or repair != @repair_count { fail Refusal.repair_not_pending }
 }
 
-fn days_after(date: Date, days: Int) -> Date {
+pub fn days_after(date: Date, days: Int) -> Date {
   claim time.days_between(date, result) == days
 
   date.plus_days(days) else panic("the clock isn't near the year 9999")

@@ -1,0 +1,111 @@
+// Reads a list of cases a page at a time, earliest deadline first.
+//
+// An extension moves a case down the index, perhaps past a reader who has already seen it. So until
+// they reach the end, a case keeps the place that it had at their first page.
+import json { Json }
+import time { Date }
+import ./access { Viewer }
+import ./listing { Selection }
+import ./paging { PageSize }
+import ./state { State }
+import ./views { CaseView }
+import ./violation
+
+pub data CasesPage { cases: List<CaseView>, next: Text? }
+pub CasesPage is Json { writes_null = true }
+
+// A page ends early once its cases take this much JSON, so that long ones can't make it huge.
+const full_page_bytes = 2_000_000
+
+// Where a case comes in a list: its deadline at the first page, and then its id.
+type Place = (Date, Text)
+
+// `since` is the id of the latest extension at the first page, and `last` is the last place shown.
+// Both are about the reader's own list, so a cursor tells an owner nothing of anyone else's cases.
+data Cursor { since: Text, last: Place? }
+
+pub fn page(
+  state: State,
+  viewer: Viewer,
+  selection: Selection,
+  from: Str,
+  limit: PageSize,
+  today: Date,
+) -> CasesPage {
+  owner_id = viewer.listed_owner()
+  list_name = "{owner_id}.{selection.name}"
+  cursor = parse_cursor(list_name, from) else first_cursor(state, owner_id)
+
+  var cases = List<CaseView>(), bytes = 0, next = ""
+
+  // One more than fits shows whether there's another page.
+  for (deadline, id) in next_places(state, viewer, selection, cursor, limit + 1, today) {
+    case = access.case(state, viewer, id)
+    if not selection.includes(case, today) { continue }
+    if cases.size == limit or bytes >= full_page_bytes { return CasesPage { cases, next } }
+
+    view = views.of_case(id, case, today)
+    bytes += json.encode(view).size
+    cases.push(view)
+    next = "{list_name}.{cursor.since}.{deadline}.{id}"
+  }
+
+  CasesPage { cases, next: none }
+}
+
+// Returns none unless this is a `next` from the same list.
+fn parse_cursor(list_name: Str, text: Str) -> Cursor? {
+  [since, deadline, id] = (try text.strip_prefix("{list_name}.")).split('.').list() else return none
+  Cursor { since, last: (try Date.parse(deadline), id) }
+}
+
+fn first_cursor(state: State, owner_id: Str) -> Cursor {
+  latest = state.history.all_by(it => it.extensions).under(owner_id).reversed().limit(1)
+  Cursor { since: latest.map(row => row.walk_key().1).first() else "", last: none }
+}
+
+// The places that follow the cursor, in order: those of the list's next `count` cases that haven't
+// moved, and of every case that has, whether or not it's in this list.
+fn next_places(
+  state: State,
+  viewer: Viewer,
+  selection: Selection,
+  cursor: Cursor,
+  count: Int,
+  today: Date,
+) -> List<Place> {
+  (owner_id, name) = (viewer.listed_owner(), selection.name)
+  moved = deadlines_before_moving(state, viewer, cursor.since)
+  var rows = state.cases.all_by(it => it.listed).under((owner_id, name))
+  if cursor.last is some((deadline, id)) { rows = rows.after((owner_id, name, deadline, id)) }
+  if selection is :overdue { rows = rows.before((owner_id, name, today)) }
+
+  var places = List<Place>()
+  for row in take rows {
+    if places.size == count { break }
+    (_, _, deadline, id) = row.walk_key()
+    if not moved.has(id) { places.push((deadline, id)) }
+  }
+
+  for id, deadline in moved {
+    place: Place = (deadline, id)
+    if cursor.last is not some(last) or place > last { places.push(place) }
+  }
+
+  places.sort()
+  places
+}
+
+// For each of the viewer's cases that was extended after `since`, the deadline that it had before.
+fn deadlines_before_moving(state: State, viewer: Viewer, since: Str) -> Map<Text, Date> {
+  owner_id = viewer.listed_owner()
+  var deadlines = Map<Text, Date>()
+  for row in state.history.all_by(it => it.extensions).under(owner_id).after((owner_id, since)) {
+    (case_id, _) = row.key()
+    some(:extended(days, _, deadline)) = access.read_row(viewer, row.value())?.event
+      else panic("this index has only extensions, under those who may read them")
+    _ = deadlines.get_or_insert(case_id, violation.days_after(deadline, -days))
+  }
+
+  deadlines
+}
