@@ -23,6 +23,12 @@ fn is_hidden(state: State, user_id: Str, case_id: Str) -> Bool {
     and stored.owner != user_id
 }
 
+// Leaves no trace of a case. The history becomes that of `other`, which may be any state at all.
+inline fn erase(edit state: State, case_id: Str, other: State) {
+  state.cases.remove(case_id)
+  state.history = copy other.history
+}
+
 // Each function below asks twice, once with a hidden case and once without it. That covers what's
 // in the case too, since the second answer can't depend on it.
 pub fn case_shows_nothing_hidden(
@@ -31,12 +37,13 @@ pub fn case_shows_nothing_hidden(
   asked_id: Str,
   today: Date,
   hidden_id: Str,
+  other: State,
 ) -> ProofOnly<Bool> fails nothing {
   claim result
 
   if not is_hidden(state, caller.id, hidden_id) { return proof_only(true) }
   before = outcome(() => case_routes.case_for(state, caller, asked_id, today))
-  state.cases.remove(hidden_id)
+  erase(edit state, hidden_id, other)
   after = outcome(() => case_routes.case_for(state, caller, asked_id, today))
   proof_only(identical(before, after))
 }
@@ -46,17 +53,18 @@ pub fn certificate_shows_nothing_hidden(
   caller: SignedIn<Text>,
   asked_id: Str,
   hidden_id: Str,
+  other: State,
 ) -> ProofOnly<Bool> fails nothing {
   claim result
 
   if not is_hidden(state, caller.id, hidden_id) { return proof_only(true) }
   before = outcome(() => case_routes.certificate_for(state, caller, asked_id))
-  state.cases.remove(hidden_id)
+  erase(edit state, hidden_id, other)
   after = outcome(() => case_routes.certificate_for(state, caller, asked_id))
   proof_only(identical(before, after))
 }
 
-// This one asks for the hidden case's own history, and compares it with any other history table.
+// This one only asks for the hidden case's own history, since the caller's are replaced too.
 pub fn history_shows_nothing_hidden(
   edit state: State,
   caller: SignedIn<Text>,
@@ -68,8 +76,7 @@ pub fn history_shows_nothing_hidden(
 
   if not is_hidden(state, caller.id, hidden_id) { return proof_only(true) }
   before = outcome(() => case_routes.history_for(state, caller, hidden_id, wanted))
-  state.cases.remove(hidden_id)
-  state.history = copy other.history
+  erase(edit state, hidden_id, other)
   after = outcome(() => case_routes.history_for(state, caller, hidden_id, wanted))
   proof_only(identical(before, after))
 }
@@ -81,12 +88,13 @@ pub fn step_finds_nothing_hidden(
   asked_id: Str,
   action: Action,
   hidden_id: Str,
+  other: State,
 ) -> ProofOnly<Bool> fails nothing {
   claim result
 
   if not is_hidden(state, tx.user_id, hidden_id) { return proof_only(true) }
   before = outcome(() => access.case_to_change(state, tx, asked_id, action))
-  state.cases.remove(hidden_id)
+  erase(edit state, hidden_id, other)
   after = outcome(() => access.case_to_change(state, tx, asked_id, action))
   proof_only(identical(before, after))
 }
