@@ -109,6 +109,14 @@ pub fn of_entry(entry: Entry) -> EntryView {
       result.event == "repair_verified" and result.repair == repair and result.findings == findings
   }
 
+  // Nothing is shown that this kind of event doesn't have.
+  spec is_extension = entry.event is :extended(_, _, _)
+  spec has_deadline = is_extension or entry.event is :cited(_)
+  claim is_extension or (result.days is none and result.reason is none)
+  claim if has_deadline { result.repair is none } else { result.deadline is none }
+  claim entry.event is :repair_uploaded(_, _) or result.account is none
+  claim entry.event is :repair_rejected(_, _) | :repair_verified(_, _) or result.findings is none
+
   Entry { at, by, event, id: _ } = entry
   match event {
     :cited(deadline) => EntryView { event: "cited", at, by, deadline }
