@@ -8,6 +8,7 @@
 - **Is a case overdue while its repair waits for reinspection?** Here it is, since an upload doesn't move the deadline.
 - **What if every inspector and supervisor has extended a case?** Then nobody can verify it until somebody else joins the staff. There's no override.
 - **Can a mistaken citation be withdrawn, or a case follow a sale?** The spec has neither, so a case keeps its owner, and ends only in a certificate.
+- **Should the service refuse to start without `TIME_ZONE`?** Here it falls back on UTC. An office in New York that forgets the setting has its evening citations and certificates dated a day late, and they can't be corrected.
 
 ## Rules that must always hold
 1. My deadline is the one that the office's table gave on the day I was cited, plus the extensions I was granted.
@@ -35,4 +36,4 @@
 - People are never removed, so an id is never reused. Someone who leaves has their token revoked. A token doesn't expire.
 - A role can change between inspector and supervisor, but not to or from owner.
 - A severity's days and its cap are each from 0 to 3,650. Its name, like a person's id, is up to 64 lower-case letters, digits, `-` or `_`.
-- A name has up to 200 characters, an address 300, and a description, reason, account or findings 10,000. None may be blank.
+- A name has up to 200 characters, an address 300, and a description, reason, account or findings 10,000. None may be empty or all white space.

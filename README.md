@@ -54,18 +54,18 @@ A new service has no severities and no people. The administrator enters both, wi
 | `POST`, `DELETE /people/:id/token` | the administrator | Replaces or revokes the token |
 | `GET /healthz` | anyone | Whether the service is up |
 
-Cases, history and people come in pages: pass a reply's `next` as `?from=`, and `?limit=` up to 200. To retry a write safely, send it with an `Idempotency-Key` header. A refusal looks like `{"error":"past_cap","message":"…"}`. A step can be refused with 403 `not_allowed` or `not_independent`, or 409 `past_cap`, `repair_pending`, `repair_not_pending` or `already_certified`.
+Cases, history and people come in pages: pass a reply's `next` as `?from=`, and `?limit=` up to 200. To retry a write safely, send it with an `Idempotency-Key` header, and retry within a day. A token is never sent twice, so a retry of a write that issued one gets 409 `already_done`. A refusal looks like `{"error":"past_cap","message":"…"}`. A step can be refused with 403 `not_allowed` or `not_independent`, or 409 `past_cap`, `repair_pending`, `repair_not_pending` or `already_certified`.
 
 ## What's proved, and what's tested
 
-**Proved for every route,** including any that's added later, taking the server library's sign-in and storage on trust:
+**Proved for every route,** including any that's added later, taking the server library's storage on trust. These rules go by who is signed in, and it's only tested that a token signs in the right person, and that nobody else's is the administrator's.
 - Only an inspector cites. A case takes its days and its cap from the table as it stands, and keeps them and its owner.
 - A stored deadline is the day of the citation, plus those days, plus the extensions. No series of extensions passes the cap.
 - Only staff add an extension, in their own name, and none is ever removed.
 - A certificate issues only when an uploaded repair is verified by an inspector or a supervisor who granted none of that case's extensions. A certified case never changes.
 - Only its owner uploads a case's repair, and nothing that an owner does closes a case or moves its deadline.
 - A citation or a certificate is dated the day that it's saved, by the office's calendar. That the calendar gives the right date for `TIME_ZONE` is only tested.
-- A route can open a stored case or its history only for staff or for that case's owner.
+- A route can open a stored case or its history only for staff or for that case's owner. That doesn't cover the lists' indexes, where any route could see whose cases there are, with their statuses and deadlines.
 - No case is removed, each change to one adds exactly one entry to its history, and history is never rewritten.
 - A history entry names the person who made the change, and its time. Its kind, days, deadline and repair number agree with what happened to the case.
 - Only the administrator changes the table or the people.
@@ -79,9 +79,9 @@ The rules on changes are also checked as each change is saved. They don't look a
 | A citation saves the owner, address, description and severity that were sent. A step is saved on the case that was named, with the days, repair number and words that were sent | Reading those from the request |
 | A case accepts every extension that fits before it's certified, an upload whenever it's open, and every rejection or independent verification of its waiting repair | That the routes let the right people through to it |
 | What's shown of a case, a history entry or a certificate is what's stored. A case's days left, latest deadline and days overdue are right for the date that it's shown on | That a route shows the case that was asked for, on the office's date, and the JSON that's sent |
-| Every case is filed under `all` and under its own status, and under `overdue` until it's certified. Staff's lists are drawn from everyone's cases, and an owner's from their own | Reading a list back: that none is missing or repeated, the order, the pages, and that `overdue` stops before the office's today |
+| Which lists a case belongs in: `all`, its own status, and `overdue` if it's past its deadline and not certified. Whose cases a reader's lists are for: everyone's for staff, and an owner's own | That the lists follow those rules: filing a case in them, and reading them back in order, by the office's date, with none missing or repeated, even if cases change between pages |
 | For anyone but staff, the reply to a GET of a case or a certificate is the same whether or not another owner's case exists, even if it's a refusal. So is the reply to a GET of that case's history, and the lookup that begins each step | That lists, the reader's own histories and the rest of a step give nothing away, and that each handler passes on the real caller. Timing is neither proved nor tested |
 
-**Only tested,** as well: which token signs in whom, what the routes for people and severities save and show, the limits on input, and that acknowledged writes survive crashes, retries and races. One test runs random sequences of requests, waits and power failures on the server and on a plain model of the office, and compares the refusals, lists, cases, histories and certificates.
+**Only tested,** as well: who may list the people, what the routes for people and severities save and show, the limits on input, and that acknowledged writes survive crashes, retries and races. One test runs random sequences of requests, waits and power failures on the server and on a plain model of the office, and compares the refusals, lists, cases, histories and certificates.
 
 To read the code, start with src/violation.stet (a case), src/state.stet (the rules on every change) and src/access.stet (who may do what). src/privacy.stet has the proofs about other owners' cases. NOTES.md has the open questions and the smaller rules.
