@@ -1,4 +1,5 @@
 // These tests run the real server on a simulated network, disk and clock.
+import io
 import json
 import random
 import tasks
@@ -6,7 +7,8 @@ import time { Date }
 import server/access_test { Customer }
 import server/request_search
 import server/scenarios {
-  power_loss, run_command, start, TestClient, Reply, anonymous, as_user, day, hour, wait,
+  power_loss, run_command, start, TestClient, Reply, anonymous, as_user, day, hour, start_command,
+  wait,
 }
 import server/two_worlds
 
@@ -829,6 +831,29 @@ test "every reply changes its date at the office's midnight" with scenarios {
 
     expect verify(office.sue, case, 2).status() == 201
     expect office.olga.get("{case}/certificate").text_at("issued_on") == today
+  })
+}
+
+// ## Starting
+
+// Runs a scene that starts the server itself, with no TIME_ZONE unless it gives one.
+fn with_stopped_server(scene: fn()) {
+  environment = ["ADMIN_TOKEN={administrator_token}", "PORT=8090", "DATA=data"]
+  scenarios.run(main, autostart: false, settings: environment.map(it => it[..]), scene)
+}
+
+// Starts the server with these variables, and expects it to refuse because of one setting.
+fn expect_refusal(variables: Str, at_fault: Str) {
+  server = start_command(variables)
+  expect server.wait_for_exit(5s) == 2 and server.stderr().contains(at_fault)
+  expect server.stdout() == ""  // It would say "ready" once it was listening.
+}
+
+test "without a time zone, the server doesn't start or create its data" with scenarios {
+  no_zone = each("", "TIME_ZONE=")
+  with_stopped_server(() => {
+    expect_refusal(no_zone, "TIME_ZONE")
+    expect not io.exists("data")
   })
 }
 
