@@ -9,6 +9,13 @@ pub type Calendar { zone: Zone }
 pub fn in_zone(take zone: Zone) -> Calendar { Calendar { zone } }
 
 pub fn from_settings() -> Calendar {
+  // Its zone is one that was read from TIME_ZONE.
+  claim if succeeds {
+    any settings.parsed<Zone>(setting) returned some(named) {
+      setting == "TIME_ZONE" and identical(result.zone, named)
+    }
+  }
+
   named = settings.parsed("TIME_ZONE", name => tzdata.load(name), "a zone such as America/New_York")
   in_zone(named else Zone.new_utc())
 }

@@ -31,6 +31,13 @@ claim never uses private_rows.Private.read_for_index except [
   listing.HistoryIndexes.add_keys,
 ]
 
+// Every route goes by the calendar that the office named, and nothing makes another.
+claim before settings.give<calendar.Calendar>(given) {
+  any calendar.from_settings returned named { identical(given, named) }
+}
+
+claim never uses calendar.in_zone except [calendar.from_settings]
+
 fn add_routes(edit router: http.Router<Text>) {
   case_routes.add_routes(edit router)
   step_routes.add_routes(edit router)
