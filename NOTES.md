@@ -8,7 +8,6 @@
 - **Is a case overdue while its repair waits for reinspection?** Here it is, since an upload doesn't move the deadline.
 - **What if every inspector and supervisor has extended a case?** Then nobody can verify it until somebody else joins the staff. There's no override.
 - **Can a mistaken citation be withdrawn, or a case follow a sale?** The spec has neither, so a case keeps its owner, and ends only in a certificate.
-- **Should the service refuse to start without `TIME_ZONE`?** Here it falls back on UTC. An office in New York that forgets the setting has its evening citations and certificates dated a day late, and they can't be corrected.
 
 ## Rules that must always hold
 1. My deadline is the one that the office's table gave on the day I was cited, plus the extensions I was granted.
@@ -19,8 +18,9 @@
 6. What the office has put on record stays there: no case, extension, repair or certificate is lost or rewritten.
 7. A case's history has each step once, in order, and says truly what was done, by whom and when.
 8. A certificate, like every other reply about a case, says what's on record.
-9. Citations and certificates are dated, and cases fall overdue, by the office's time zone.
+9. Citations and certificates are dated, and cases fall overdue, by the time zone that the office named, and never by a guess.
 10. A list has every case that it's for and that its reader may see, once, and no other.
+11. A start that's refused for its settings leaves the office's data just as it was.
 
 ## Other rules
 - Days are calendar days, weekends and holidays included. A case is overdue from the day after its deadline until it's certified.

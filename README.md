@@ -11,9 +11,13 @@ An HTTP service with which a city's building office follows violations from cita
 | Setting | What it is |
 |-|-|
 | `ADMIN_TOKEN` | The administrator's token, of at least 16 bytes. It's required |
-| `TIME_ZONE` | Where the office's days begin and end. The default is UTC |
+| `TIME_ZONE` | Where the office's days begin and end, such as `America/New_York` or `UTC`. It's required |
 | `DATA` | The folder for the data. The default is `data` |
 | `HOST`, `PORT`, `HOSTS` | Where it listens (127.0.0.1:8080 by default), and the names that it answers to |
+
+If a required setting is unset or empty, the service names it on standard error and exits with 2, without listening or touching the data.
+
+**An office that has run without `TIME_ZONE` must now set it.** Its data opens as before, with the dates that it was given in UTC. The zone may differ from one start to the next, and dates that are on record never change with it.
 
 A new service has no severities and no people. The administrator enters both, with a token that can't see or change a case. This takes one case to its certificate:
 
@@ -64,7 +68,7 @@ Cases, history and people come in pages: pass a reply's `next` as `?from=`, and 
 - Only staff add an extension, in their own name, and none is ever removed.
 - A certificate issues only when an uploaded repair is verified by an inspector or a supervisor who granted none of that case's extensions. A certified case never changes.
 - Only its owner uploads a case's repair, and nothing that an owner does closes a case or moves its deadline.
-- A citation or a certificate is dated the day that it's saved, by the office's calendar. That the calendar gives the right date for `TIME_ZONE` is only tested.
+- A citation or a certificate is dated the day that it's saved, by the office's calendar. That calendar's zone is the one that was read from `TIME_ZONE`, with no default. Looking up the zone by its name, and working out the date there, are only tested.
 - A route can open a stored case or its history only for staff or for that case's owner. That doesn't cover the lists' indexes, where any route could see whose cases there are, with their statuses and deadlines.
 - No case is removed, each change to one adds exactly one entry to its history, and history is never rewritten.
 - A history entry names the person who made the change, and its time. Its kind, days, deadline and repair number agree with what happened to the case.

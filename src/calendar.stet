@@ -17,7 +17,9 @@ pub fn from_settings() -> Calendar {
   }
 
   named = settings.parsed("TIME_ZONE", name => tzdata.load(name), "a zone such as America/New_York")
-  in_zone(named else Zone.new_utc())
+  in_zone(
+    named else fail settings.invalid("TIME_ZONE", "is required, such as America/New_York or UTC")
+  )
 }
 
 // The date at `moment`, by the calendar that `main` read. In a change, call this inside it, or a

@@ -7,16 +7,14 @@ import time { Date }
 import server/access_test { Customer }
 import server/request_search
 import server/scenarios {
-  power_loss, run_command, start, TestClient, Reply, anonymous, as_user, day, hour, start_command,
-  wait,
+  becomes_true, move_clock, power_loss, run_command, start, TestClient, Reply, anonymous, as_user,
+  day, hour, start_command, wait,
 }
 import server/two_worlds
 
 const administrator_token = "the-administrators-own-token"
 
-fn with_server(scene: fn()) {
-  scenarios.run(main, settings: ["ADMIN_TOKEN={administrator_token}"], scene)
-}
+fn with_server(scene: fn()) { with_server_in("UTC", scene) }
 
 fn with_server_in(zone: Str, scene: fn()) {
   scenarios.run(main, settings: ["ADMIN_TOKEN={administrator_token}", "TIME_ZONE={zone}"], scene)
@@ -836,10 +834,24 @@ test "every reply changes its date at the office's midnight" with scenarios {
 
 // ## Starting
 
-// Runs a scene that starts the server itself, with no TIME_ZONE unless it gives one.
+// Runs a scene that starts the server itself, with no TIME_ZONE unless it gives one. The clock says
+// 2027-01-06 07:10 UTC, which is 23:10 the day before in Los Angeles.
 fn with_stopped_server(scene: fn()) {
-  environment = ["ADMIN_TOKEN={administrator_token}", "PORT=8090", "DATA=data"]
-  scenarios.run(main, autostart: false, settings: environment.map(it => it[..]), scene)
+  environment = ["ADMIN_TOKEN={administrator_token}", "PORT=8090", "DATA=records"]
+  scenarios.run(main, autostart: false, settings: environment.map(it => it[..]), () => {
+    move_clock((time.parse("2027-01-06T07:10:00Z") else panic("that's a time")) - Clock.now())
+    scene()
+  })
+}
+
+// Runs the server in this zone for as long as `visit` takes, and then stops it.
+fn run_in<T: Owned>(zone: Str, visit: fn() -> T) -> T {
+  server = start_command("TIME_ZONE={zone}")
+  expect becomes_true(5s, () => server.stdout().contains("ready"))
+  seen = visit()
+  server.signal(:term)
+  expect server.wait_for_exit(10s) == 0
+  seen
 }
 
 // Starts the server with these variables, and expects it to refuse because of one setting.
@@ -852,8 +864,62 @@ fn expect_refusal(variables: Str, at_fault: Str) {
 test "without a time zone, the server doesn't start or create its data" with scenarios {
   no_zone = each("", "TIME_ZONE=")
   with_stopped_server(() => {
+    expect not io.exists("records")
     expect_refusal(no_zone, "TIME_ZONE")
-    expect not io.exists("data")
+    expect not io.exists("records")
+  })
+}
+
+fn dates_of(case: Reply) -> (Text, Text) { (case.text_at("cited_on"), case.text_at("deadline")) }
+
+fn data_files() -> List<(Text, List<u8>)> {
+  files = io.walk("records", _ => true).filter(entry => entry.stat.kind is :file)
+  expect not files.is_empty()
+  files.map(file => (file.name, io.read(file.path)))
+}
+
+test "a restart without a time zone is refused, and changes no file" with scenarios {
+  no_zone = each("", "TIME_ZONE=")
+  with_stopped_server(() => {
+    (office, cited) = run_in("America/Los_Angeles", () => {
+      opened = open_office()
+      (opened, cite(opened.ian, "olga"))
+    })
+
+    expect dates_of(cited) == ("2027-01-05", "2027-02-04")
+
+    files = data_files()
+    expect_refusal(no_zone, "TIME_ZONE")
+    expect data_files() == files
+
+    run_in("America/Los_Angeles", () => {
+      expect office.olga.get("/cases/{cited.text_at("id")}").body == cited.body
+    })
+  })
+}
+
+test "a new time zone dates what comes after it, and nothing that's on record" with scenarios {
+  with_stopped_server(() => {
+    (office, cited) = run_in("UTC", () => {
+      opened = open_office()
+      (opened, cite(opened.ian, "olga"))
+    })
+
+    expect dates_of(cited) == ("2027-01-06", "2027-02-05")
+
+    case = "/cases/{cited.text_at("id")}"
+    run_in("America/Los_Angeles", () => {
+      expect dates_of(office.olga.get(case)) == ("2027-01-06", "2027-02-05")
+      expect dates_of(cite(office.ian, "olga")) == ("2027-01-05", "2027-02-04")
+
+      // The office's date is now earlier than the citation's, which doesn't hold the case up.
+      expect upload(office.olga, case).status() == 201
+      expect verify(office.sue, case, 1).status() == 201
+    })
+
+    run_in("UTC", () => {
+      expect office.olga.get("{case}/certificate").text_at("issued_on") == "2027-01-05"
+    })
   })
 }
 

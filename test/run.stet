@@ -24,7 +24,10 @@ fn start() -> exec.Child {
   program = settings.program("PROGRAM") else panic("PROGRAM isn't set")
   options = exec.Start {
     output: :pipe,
-    env: [exec.Variable { name: "ADMIN_TOKEN", value: administrator_token }],
+    env: [
+      exec.Variable { name: "ADMIN_TOKEN", value: administrator_token },
+      exec.Variable { name: "TIME_ZONE", value: "UTC" },
+    ],
     overrides: exec.any_environment(),
   }
 
