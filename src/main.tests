@@ -870,6 +870,13 @@ test "without a time zone, the server doesn't start or create its data" with sce
   })
 }
 
+test "with a host that it can't listen on, the server doesn't create its data" with scenarios {
+  with_stopped_server(() => {
+    expect_refusal("TIME_ZONE=UTC HOST=office.example", "office.example")
+    expect not io.exists("records")
+  })
+}
+
 fn dates_of(case: Reply) -> (Text, Text) { (case.text_at("cited_on"), case.text_at("deadline")) }
 
 fn data_files() -> List<(Text, List<u8>)> {
