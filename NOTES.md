@@ -23,6 +23,7 @@
 11. A start that's refused for its settings leaves the office's data just as it was.
 
 ## Other rules
+- The port is taken before the data is opened, so a caller who connects while it loads waits. If the port can't be had, the start fails without touching the data.
 - Days are calendar days, weekends and holidays included. A case is overdue from the day after its deadline until it's certified.
 - An extension counts from the current deadline, even one that has passed. One that would pass the cap is refused whole.
 - A case can be extended while its repair awaits reinspection, and that bars the extender from verifying it too.

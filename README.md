@@ -86,6 +86,6 @@ The rules on changes are also checked as each change is saved. They don't look a
 | Which lists a case belongs in: `all`, its own status, and `overdue` if it's past its deadline and not certified. Whose cases a reader's lists are for: everyone's for staff, and an owner's own | That the lists follow those rules: filing a case in them, and reading them back in order, by the office's date, with none missing or repeated, even if cases change between pages |
 | For anyone but staff, the reply to a GET of a case or a certificate is the same whether or not another owner's case exists, even if it's a refusal. So is the reply to a GET of that case's history, and the lookup that begins each step | That lists, the reader's own histories and the rest of a step give nothing away, and that each handler passes on the real caller. Timing is neither proved nor tested |
 
-**Only tested,** as well: who may list the people, what the routes for people and severities save and show, the limits on input, and that acknowledged writes survive crashes, retries and races. One test runs random sequences of requests, waits and power failures on the server and on a plain model of the office, and compares the refusals, lists, cases, histories and certificates.
+**Only tested,** as well: who may list the people, what the routes for people and severities save and show, the limits on input, that a start that's refused for its settings leaves the data alone, and that acknowledged writes survive crashes, retries and races. One test runs random sequences of requests, waits and power failures on the server and on a plain model of the office, and compares the refusals, lists, cases, histories and certificates.
 
 To read the code, start with src/violation.stet (a case), src/state.stet (the rules on every change) and src/access.stet (who may do what). src/privacy.stet has the proofs about other owners' cases. NOTES.md has the open questions and the smaller rules.

@@ -82,9 +82,12 @@ fn main() {
   }
 
   // Check the settings first, since opening the data may upgrade it, and that can't be undone.
+  // Only reserving the port shows that HOST and PORT will work.
   http_config.validate(host)
+  core_count = config.core_count(port)
+  config.reserve_port(host, port)
   with saved_state.Store = database.open(), settings.Given = settings.give(office_calendar) {
-    cores.each(config.core_count(port), _ => {
+    cores.each(core_count, _ => {
       http.serve(
         host,
         port,
