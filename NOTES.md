@@ -1,12 +1,6 @@
 # Notes
 
 ## Open questions about the spec
-- **Who keeps the table of severities, and who gives out tokens?** The spec doesn't say. Here an administrator does both. Their own token can't see or change a case, but they can issue anyone's, so they have to be trusted. Supervisors do neither, since they could then set their own caps, or verify under a second name.
-- **Is one account one person?** The service has to trust that it is. If the administrator gives somebody two accounts, they can extend with one and verify with the other.
-- **What is the cap a cap on?** Here it's the total number of days that all of a case's extensions may add.
-- **Does a change to the table reach cases already cited?** Here it doesn't. A case keeps the days and the cap that it was cited with.
-- **Is a case overdue while its repair waits for reinspection?** Here it is, since an upload doesn't move the deadline.
-- **What if every inspector and supervisor has extended a case?** Then nobody can verify it until somebody else joins the staff. There's no override.
 - **Can a mistaken citation be withdrawn, or a case follow a sale?** The spec has neither, so a case keeps its owner, and ends only in a certificate.
 
 ## Rules that must always hold
@@ -24,9 +18,13 @@
 
 ## Other rules
 - The port is taken before the data is opened, so a caller who connects while it loads waits. If the port can't be had, the start fails without touching the data.
-- Days are calendar days, weekends and holidays included. A case is overdue from the day after its deadline until it's certified.
+- The administrator keeps the table of severities and the tokens, and is trusted. Their own token can't see or change a case, but they can issue anyone's. Supervisors keep neither.
+- One account is one person, and it's the administrator's job to keep it so.
+- The cap is on the total days that a case's extensions add. A case keeps the days and the cap that it was cited with, whatever happens to the table.
+- Days are calendar days, weekends and holidays included. A case is overdue from the day after its deadline until it's certified, even while it awaits reinspection.
 - An extension counts from the current deadline, even one that has passed. One that would pass the cap is refused whole.
 - A case can be extended while its repair awaits reinspection, and that bars the extender from verifying it too.
+- Independence has no override. If all the staff have extended a case, it waits for someone new. The last independent person may still extend it.
 - Someone who extended a case may still reject its repair. The inspector who cited it may verify it.
 - One repair awaits reinspection at a time. A rejection reopens the case on the same deadline, and the owner may upload again.
 - A late repair can still be uploaded and verified.
@@ -37,4 +35,4 @@
 - People are never removed, so an id is never reused. Someone who leaves has their token revoked. A token doesn't expire.
 - A role can change between inspector and supervisor, but not to or from owner.
 - A severity's days and its cap are each from 0 to 3,650. Its name, like a person's id, is up to 64 lower-case letters, digits, `-` or `_`.
-- A name has up to 200 characters, an address 300, and a description, reason, account or findings 10,000. None may be empty or all white space.
+- A name has up to 200 characters, an address 300, and a description, reason, account or findings 10,000. None may be empty or all white space. One made only of invisible characters that aren't white space is accepted, as a lone full stop would be.

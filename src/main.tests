@@ -431,6 +431,20 @@ test "nobody who granted any of a case's extensions verifies it, not even a supe
   })
 }
 
+test "a case that all the staff have extended waits for someone new" with scenarios {
+  with_server(() => {
+    office = open_office()
+    case = office.new_case()
+    expect upload(office.olga, case).status() == 201
+    for staff in [office.ian, office.sue] { expect extend(staff, case, 1).status() == 201 }
+    for other in [office.ian, office.sue, administrator()] {
+      expect verify(other, case).status() == 403
+    }
+
+    expect verify(add_person("ivy", "inspector"), case).status() == 201
+  })
+}
+
 test "a promotion and a new token don't make an extender independent" with scenarios {
   with_server(() => {
     office = open_office()
@@ -762,6 +776,16 @@ test "no text may be blank or over its limit" with scenarios {
       expect_text_limit(10_000, text => {
         client.post("{case}/{path}", json.object().put(field, text).finish())
       })
+    }
+  })
+}
+
+test "a text of invisible characters is accepted, unless they're white space" with scenarios {
+  with_server(() => {
+    office = open_office()
+    path = "{office.new_case()}/extensions"
+    for (escaped, status) in [(".", 201), (`\u200e`, 201), (`\u0000`, 201), (`\u00a0`, 400)] {
+      expect office.sue.post(path, "\{\"days\":1,\"reason\":\"{escaped}\"}").status() == status
     }
   })
 }
