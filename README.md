@@ -36,6 +36,18 @@ A new service has no severities and no people. The administrator enters both, wi
     call $ian POST /cases/$id/repairs/1/verification '{"findings":"Sound"}'
     call $olga GET /cases/$id/certificate
 
+## Memory
+
+All data is held in memory, as well as being saved in `DATA`. No case is ever removed, so it only grows.
+
+**100,000 ordinary cases took about 210 MiB,** measured as the process's peak resident memory, and 320 MiB of disk. Each had an extension, a repair and a certificate, with an address of 40 characters and four texts of 200, and there were 1,000 owners. Longer texts take more, and a write that has an `Idempotency-Key` takes about 1 KB more for a day.
+
+The limit is the setting `STET_MEMORY`, or else the container's or the machine's memory. Make it at least twice what the data takes, such as `STET_MEMORY=512M` for those cases. The log warns once half is used, and memory runs out at three quarters: `256M` held about 93,000 of them.
+
+**When memory runs out,** a write that adds data gets 507 with `{"error":"memory",…}`, and saves nothing. That goes for citations, and also for extensions, repairs and verdicts, though a small one may still fit. Deadlines keep running meanwhile. Nothing on record is lost, and reads go on, though a large page can get 503 or 507. A small reserve lets the administrator still revoke a token. `/healthz` doesn't show any of this, so watch the log.
+
+**The office should then** stop the service, and start it on the same data with a higher `STET_MEMORY`, on a machine or container that has that much. Then send the refused requests again. Restarting with the same limit won't make room, and with a limit too small for the data, the service refuses to start and says how much it needs.
+
 ## Routes
 
 | Route | Who | Body, or what it shows |
