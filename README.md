@@ -46,7 +46,7 @@ The limit is the setting `STET_MEMORY`, or else the container's or the machine's
 
 **When memory runs out,** a write that adds data gets 507 with `{"error":"memory",…}`, and saves nothing. That goes for citations, and also for extensions, repairs and verdicts, though a small one may still fit. Deadlines keep running meanwhile. Nothing on record is lost, and reads go on, though a large page can get 503 or 507. A small reserve lets the administrator still revoke a token. `/healthz` doesn't show any of this, so watch the log.
 
-**The office should then** stop the service, and start it on the same data with a higher `STET_MEMORY`, on a machine or container that has that much. Then send the refused requests again. Restarting with the same limit won't make room, and with a limit too small for the data, the service refuses to start and says how much it needs.
+**The office should then** stop the service, and start it on the same data with a higher `STET_MEMORY`, on a machine or container that has that much. Then send the refused requests again. Restarting with the same limit won't make room, and with a limit too small for the data, the service refuses to start and says how much it needs. It only finds that out by opening the data, which a new release may upgrade, so back up before you install one.
 
 ## Routes
 
