@@ -32,13 +32,14 @@ pub fn writer_for(state: State, tx: Tx) -> Viewer {
   }
 }
 
-pub type Action = see_people | see_every_case | cite | extend | upload_repair | reinspect
+pub type Action = see_people | see_every_case | cite | extend | upload_repair | reinspect | withdraw
 
 table may(role: Role?, is_administrator: Bool, action: Action) -> Bool {
   _                                     | true | :see_people                    => true
   some(:inspector)                      | _    | :cite                          => true
   some(:inspector) or some(:supervisor) | _    | :see_people or :see_every_case => true
   some(:inspector) or some(:supervisor) | _    | :extend or :reinspect          => true
+  some(:supervisor)                     | _    | :withdraw                      => true
   some(:owner)                          | _    | :upload_repair                 => true
   _                                     | _    | _                              => false
 }

@@ -9,6 +9,7 @@ pub type Event =
   | repair_uploaded(repair: Int, account: Text)
   | repair_rejected(repair: Int, findings: Text)
   | repair_verified(repair: Int, findings: Text)
+  | withdrawn(reason: Text)
 
 // `id` puts the entries of all cases in order, which `at` can't, since a clock may stand still or
 // go back. The oldest entries have none, and come before all the others.
@@ -41,5 +42,8 @@ pub fn Event.describes(self, was: Case?, now: Case) -> Bool {
       and has_same_repairs
       and has_same_deadline
       and (earlier.status, now.status) is (:awaiting_reinspection, :certified)
+    :withdrawn(_) => has_same_repairs
+      and has_same_deadline
+      and (earlier.status, now.status) is (:open | :awaiting_reinspection, :withdrawn)
   }
 }

@@ -6,7 +6,7 @@ import server/store
 import ./history { Entry }
 import ./violation { Case }
 
-pub type Selection = all | open | awaiting_reinspection | certified | overdue
+pub type Selection = all | open | awaiting_reinspection | certified | withdrawn | overdue
 
 pub fn Selection.includes(self, case: Case, today: Date) -> Bool {
   claim result == match self {
@@ -14,7 +14,8 @@ pub fn Selection.includes(self, case: Case, today: Date) -> Bool {
     :open => case.status is :open
     :awaiting_reinspection => case.status is :awaiting_reinspection
     :certified => case.certificate is not none
-    :overdue => case.certificate is none and today > case.deadline
+    :withdrawn => case.status is :withdrawn
+    :overdue => case.certificate is none and case.status is not :withdrawn and today > case.deadline
   }
 
   if self is :overdue { case.is_overdue(today) } else { selections_of(case).has(self) }
@@ -54,12 +55,14 @@ fn selections_of(case: Case) -> List<Selection> {
   claim result.has(:open) == (case.status is :open)
   claim result.has(:awaiting_reinspection) == (case.status is :awaiting_reinspection)
   claim result.has(:certified) == (case.certificate is not none)
-  claim result.has(:overdue) == (case.certificate is none)
+  claim result.has(:withdrawn) == (case.status is :withdrawn)
+  claim result.has(:overdue) == (case.certificate is none and case.status is not :withdrawn)
   claim every selection in result { result.count(other => other == selection) == 1 }
 
   match case.status {
     :open => [:all, :open, :overdue]
     :awaiting_reinspection => [:all, :awaiting_reinspection, :overdue]
     :certified => [:all, :certified]
+    :withdrawn => [:all, :withdrawn]
   }
 }

@@ -32,6 +32,10 @@ fn add_person(id: Str, role: Str) -> TestClient {
   as_user(id).with_login(administrator().post("/people", new_person(id, role)))
 }
 
+fn promote(id: Str) {
+  expect administrator().put("/people/{id}/role", `{"role":"supervisor"}`).status() == 200
+}
+
 fn terms(correction_days: Int, extension_cap_days: Int) -> Text {
   json.object()
     .put("correction_days", correction_days)
@@ -503,7 +507,110 @@ test "of two verdicts at once, just one counts" with scenarios {
   })
 }
 
+// ## Withdrawals
+
+fn withdraw(by: TestClient, case: Str) -> Reply {
+  by.post("{case}/withdrawal", `{"reason":"It was the wrong building."}`)
+}
+
+fn expect_error(reply: Reply, status: Int, code: Str) {
+  expect reply.status() == status and reply.text_at("error") == code
+}
+
+test "a withdrawn case is closed without a certificate, and stays on record" with scenarios {
+  has_repair = each(false, true)
+  with_server(() => {
+    office = open_office()
+    case = office.new_case()
+    if has_repair { expect upload(office.olga, case).status() == 201 }
+    wait(day * 60)
+
+    withdrawn = withdraw(office.sue, case)
+    expect withdrawn.status() == 201 and withdrawn.text_at("status") == "withdrawn"
+    expect withdrawn.json_at("is_overdue") == "false" and withdrawn.int_at("days_overdue") == 0
+    for client in [office.olga, office.ian] {
+      expect client.get(case).body == withdrawn.body
+      expect client.get("{case}/certificate").status() == 404
+      expect lists_with(client, case) == ["all", "withdrawn"]
+      expect events_of(client, case)
+        == if has_repair {
+          ["cited", "repair_uploaded", "withdrawn"]
+        } else {
+          ["cited", "withdrawn"]
+        }
+    }
+
+    expect lists_with(office.otto, case).is_empty()
+  })
+}
+
+test "only a supervisor who neither cited nor extended a case withdraws it" with scenarios {
+  with_server(() => {
+    office = open_office()
+    (case, ivy) = (office.new_case(), add_person("ivy", "inspector"))
+    for other in [ivy, office.olga, office.otto, administrator()] {
+      expect_error(withdraw(other, case), 403, "not_allowed")
+    }
+
+    for staff in [ivy, office.sue] { expect extend(staff, case, 1).status() == 201 }
+    for id in ["ian", "ivy"] { promote(id) }
+    for barred in [office.ian, ivy, office.sue] {
+      expect_error(withdraw(barred, case), 403, "not_independent")
+    }
+
+    expect withdraw(add_person("sam", "supervisor"), case).status() == 201
+  })
+}
+
+test "a closed case takes no more steps, and says so before any other refusal" with scenarios {
+  ending = each("certified", "withdrawn")
+  with_server(() => {
+    office = open_office()
+    (case, sam) = (office.new_case(), add_person("sam", "supervisor"))
+    expect extend(office.sue, case, 20).status() == 201
+    expect upload(office.olga, case).status() == 201
+    closed = if ending == "certified" { verify(sam, case) } else { withdraw(sam, case) }
+    promote("ian")
+    wait(day * 60)
+
+    replies = [
+      extend(sam, case, 1),
+      upload(office.olga, case),
+      reject(sam, case, 2),
+      verify(office.sue, case),
+      withdraw(office.ian, case),
+      withdraw(office.sue, case),
+      withdraw(sam, case),
+    ]
+
+    for reply in replies { expect_error(reply, 409, "already_{ending}") }
+    expect office.olga.get(case).body == closed.body
+  })
+}
+
+test "of a withdrawal and an extension or a verification by one person at once, just one succeeds"
+    with scenarios {
+  is_extension = each(false, true)
+  with_server(() => {
+    office = open_office()
+    case = office.new_case()
+    expect upload(office.olga, case).status() == 201
+    statuses = simulate(only: [], () => tasks.map_index(2, i => {
+      if i == 0 { return withdraw(office.sue, case).status() }
+      (if is_extension { extend(office.sue, case, 1) } else { verify(office.sue, case) }).status()
+    }))
+
+    expect statuses == [201, 409] or statuses == [if is_extension { 403 } else { 409 }, 201]
+    expect (office.olga.get(case).text_at("status") == "withdrawn") == (statuses[0] == 201)
+  })
+}
+
 // ## The record
+
+fn events_of(by: TestClient, case: Str) -> List<Text> {
+  history = by.get("{case}/history")
+  List.filled_by(history.int_at("history.size"), i => history.text_at("history.{i}.event"))
+}
 
 // Takes a case through every kind of step, a day apart. No two of its people, dates or numbers of
 // days are the same, so a reply can't give one in place of another unnoticed.
@@ -623,6 +730,13 @@ fn listed(by: TestClient, show: Str) -> List<Text> {
     if page.json_at("next") == "null" { return paths }
     from = page.text_at("next")
   }
+}
+
+const list_names = ["overdue", "open", "awaiting_reinspection", "certified", "withdrawn", "all"]
+
+// Returns the names of the lists in which `by` finds this case, in alphabetical order.
+fn lists_with(by: TestClient, case: Str) -> List<Text> {
+  list_names.filter(show => listed(by, show).has(case)).map(show => "{show}").sorted()
 }
 
 test "an owner lists their own cases and staff list all, earliest deadline first" with scenarios {
@@ -775,6 +889,13 @@ test "no text may be blank or over its limit" with scenarios {
     ] {
       expect_text_limit(10_000, text => {
         client.post("{case}/{path}", json.object().put(field, text).finish())
+      })
+    }
+
+    mistaken = office.new_case()
+    for (client, path, field) in [(office.sue, "{mistaken}/withdrawal", "reason")] {
+      expect_text_limit(10_000, text => {
+        client.post(path, json.object().put(field, text).finish())
       })
     }
   })
@@ -1024,8 +1145,8 @@ fn set_up_owner(name: Str) -> Customer {
   promotion = administrator().put("/people/{name}-supervisor/role", `{"role":"supervisor"}`)
   expect promotion.status() == 200
   expect administrator().put("/people/{name}/role", `{"role":"owner"}`).status() == 200
-  cases = [0, 1, 2].map(_ => "/cases/{cite(inspector, name).text_at("id")}")
-  (certified, waiting) = (cases[0], cases[1])
+  cases = [0, 1, 2, 3].map(_ => "/cases/{cite(inspector, name).text_at("id")}")
+  (certified, waiting, withdrawn) = (cases[0], cases[1], cases[2])
   expect extend(supervisor, certified, 1).status() == 201
   expect upload(owner, certified).status() == 201
   expect reject(supervisor, certified).status() == 201
@@ -1033,6 +1154,7 @@ fn set_up_owner(name: Str) -> Customer {
   expect verify(inspector, certified, 2).status() == 201
   expect owner.get("{certified}/certificate").status() == 200
   expect upload(owner, waiting).status() == 201
+  expect withdraw(supervisor, withdrawn).status() == 201
   Customer {
     people: [owner],
     staff: [inspector, supervisor, administrator()],
@@ -1042,6 +1164,7 @@ fn set_up_owner(name: Str) -> Customer {
       "POST /cases",
       "/cases/:id/extensions",
       "/cases/:id/repairs/:repair/*",
+      "/cases/:id/withdrawal",
     ],
   }
 }
@@ -1078,9 +1201,9 @@ test "another owner can't tell that Olga was cited" with scenarios {
 
 test "another owner can't tell how far Olga's case has come" with scenarios {
   set_time_limit(120s)
-  status = each("open", "awaiting_reinspection", "certified")
+  status = each("open", "awaiting_reinspection", "certified", "withdrawn")
   two_worlds.run(with_server, worlds => {
-    office = open_office()
+    (office, sam) = (open_office(), add_person("sam", "supervisor"))
     expect extend(office.sue, "/cases/{cite(office.ian, "otto").text_at("id")}", 1).status() == 201
     _ = worlds.secretly(owner: office.olga, outsiders: [office.otto, anonymous()], () => {
       cited = cite(office.ian, "olga")
@@ -1088,13 +1211,14 @@ test "another owner can't tell how far Olga's case has come" with scenarios {
       expect extend(office.sue, case, 1).status() == 201
       if status != "open" { expect upload(office.olga, case).status() == 201 }
       if status == "certified" { expect verify(office.ian, case).status() == 201 }
+      if status == "withdrawn" { expect withdraw(sam, case).status() == 201 }
       cited
     })
 
     // Otto is cited both before and after her, and his cases fall overdue.
     expect cite(office.ian, "otto").status() == 201
     wait(day * 60)
-    for show in ["all", "open", "awaiting_reinspection", "certified", "overdue"] {
+    for show in list_names {
       worlds.also_get(["/cases?show={show}&limit=1", "/cases?show={show}&limit=2"])
     }
   })

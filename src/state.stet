@@ -75,6 +75,7 @@ pub State is saved_state.Stored {
     State { severities, people, cases, history } = after
     is_administrator = tx.role >= administrator_role
     is_staff = before.role_of(tx.user_id) is some(:inspector | :supervisor)
+    is_supervisor = before.role_of(tx.user_id) == :supervisor
 
     kept_table = tx.keeps_rule(
       "only the administrator changes the table of severities",
@@ -160,6 +161,18 @@ pub State is saved_state.Stored {
     )
     proved require kept_verifying
 
+    kept_withdrawing = tx.keeps_rule(
+      "only a supervisor who neither cited nor extended a case withdraws it",
+      cases.all_changes(before.cases, (_, _, now) => {
+        case = unlocked(now else return true)
+        case.status is not :withdrawn
+          or (is_supervisor
+            and case.citation.cited_by != tx.user_id
+            and case.extensions.all(extension => extension.granted_by != tx.user_id))
+      }),
+    )
+    proved require kept_withdrawing
+
     today = calendar.date_at(tx.now)
     kept_dates = tx.keeps_rule(
       "a citation or a certificate has the office's date",
@@ -176,6 +189,12 @@ pub State is saved_state.Stored {
       cases.all_old_rows(before.cases, stored => unlocked(stored).certificate is none),
     )
     proved require kept_certificates
+
+    kept_withdrawals = tx.keeps_rule(
+      "a withdrawn case never changes",
+      cases.all_old_rows(before.cases, stored => unlocked(stored).status is not :withdrawn),
+    )
+    proved require kept_withdrawals
 
     kept_recording = tx.keeps_rule(
       "each change to a case is in its history",

@@ -36,6 +36,7 @@ fn office() -> State {
   state.severities.put("hazardous", hazardous)
   state.set_role("ian", :inspector)
   state.set_role("sue", :supervisor)
+  state.set_role("sam", :supervisor)
   state.set_role("olga", :owner)
   state.set_role("otto", :owner)
   state
@@ -193,6 +194,7 @@ test "nothing that an owner does closes a case or moves its deadline" {
   expect broken_by_case("sue", waiting, rejected, event: :repair_rejected(1, "Loose.")) is none
   expect broken_by_case("olga", waiting, rejected) == rule
   expect broken_by_case("olga", waiting, verified_by("olga", waiting)) == rule
+  expect broken_by_case("olga", waiting, withdrawn_by("olga", waiting)) == rule
 }
 
 fn verified_by(person: Str, take case: Case) -> Case {
@@ -236,6 +238,31 @@ test "a certified case never changes" {
     == "a certified case never changes"
 }
 
+fn withdrawn_by(person: Str, take case: Case) -> Case {
+  case.withdraw(person)
+  case
+}
+
+// Sue cited this one, before she was promoted.
+fn cited_by_sue() -> Case { Case(Citation { ..citation, cited_by: "sue" }) }
+
+test "only a supervisor who neither cited nor extended a case withdraws it" {
+  rule = "only a supervisor who neither cited nor extended a case withdraws it"
+  for case in [cited_by_sue(), extended_by(["sue", "ian"])] {
+    withdrawn = withdrawn_by("sam", case)
+    expect broken_by_case("sam", case, withdrawn, event: :withdrawn("A mistake.")) is none
+    for other in ["sue", "ian"] { expect broken_by_case(other, case, withdrawn) == rule }
+  }
+
+  // Nor can they extend it and withdraw it in one change.
+  expect broken_by_case("sue", Case(citation), withdrawn_by("sam", extended_by(["sue"]))) == rule
+}
+
+test "a withdrawn case never changes" {
+  case = Case(citation)
+  expect broken_by_case("sue", withdrawn_by("sue", case), case) == "a withdrawn case never changes"
+}
+
 const agreement = "a new history entry comes next, and says what happened to its case"
 
 fn after_rejection(take case: Case) -> Case {
@@ -245,7 +272,7 @@ fn after_rejection(take case: Case) -> Case {
 
 // Each kind of event, with the right numbers for the steps below and with wrong ones.
 fn events() -> List<Event> {
-  var all = List<Event>()
+  var all: List<Event> = [:withdrawn("A mistake.")]
   for deadline in [day(30), day(31), day(32), day(50)] {
     all.push(:cited(deadline))
     for days in 0..=2 { all.push(:extended(days, "Rain.", deadline)) }
@@ -282,6 +309,9 @@ test "a step can only be recorded as what it was" {
   expect_only_record("olga", reopened, waiting, :repair_uploaded(2, "Done."))
   expect_only_record("sue", waiting, after_rejection(waiting), :repair_rejected(2, "Loose."))
   expect_only_record("sue", waiting, verified_by("sue", waiting), :repair_verified(2, "Sound."))
+  for case in [reopened, waiting] {
+    expect_only_record("sue", case, withdrawn_by("sue", case), :withdrawn("A mistake."))
+  }
 }
 
 test "an entry can't stand for no step, for two, or for one that's undone" {

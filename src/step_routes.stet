@@ -18,6 +18,7 @@ pub fn add_routes(edit router: http.Router<Text>) {
   router.write("POST /cases/:id/repairs", upload_repair)
   router.write("POST /cases/:id/repairs/:repair/rejection", reject)
   router.write("POST /cases/:id/repairs/:repair/verification", verify)
+  router.write("POST /cases/:id/withdrawal", withdraw)
 }
 
 data NewExtension is Json { days: ExtraDays, reason: Statement }
@@ -102,6 +103,23 @@ fn verify(
   })
 }
 
+data Explanation is Json { reason: Statement }
+
+fn withdraw(caller: SignedIn<Text>, request: Request, id: Str, given: Explanation) -> Response {
+  database.write(request, caller, (state, tx) => {
+    claim before State.save_case(_, _, saved_id, _, event) {
+      saved_id == id and event == :withdrawn(given.reason)
+    }
+
+    claim if succeeds { State.save_case returned _ }
+
+    var case = access.case_to_change(state, tx, id, :withdraw)
+    case.withdraw(tx.user_id) catch refusal { fail explained(refusal) }
+    state.save_case(edit tx, id, case, :withdrawn(given.reason))
+    http.json_of(201, views.of_case(id, case, calendar.date_at(tx.now)))
+  })
+}
+
 fn explained(refusal: Refusal) -> error.Error {
   match refusal {
     :past_cap(left) => error.conflict("days left under the cap: {left}", code: "past_cap")
@@ -109,12 +127,15 @@ fn explained(refusal: Refusal) -> error.Error {
     :repair_not_pending => {
       error.conflict("that repair isn't awaiting reinspection", code: "repair_not_pending")
     }
-    :not_independent => {
-      error.forbidden(
-        "you extended this case, so someone else must verify",
-        code: "not_independent",
-      )
-    }
+    :not_independent_to_verify =>
+      not_independent("you extended this case, so someone else must verify")
+    :not_independent_to_withdraw =>
+      not_independent("you cited or extended this case, so another supervisor must withdraw it")
     :already_certified => error.conflict("the case is closed", code: "already_certified")
+    :already_withdrawn => error.conflict("the case was withdrawn", code: "already_withdrawn")
   }
+}
+
+fn not_independent(message: error.Sentence) -> error.Error {
+  error.forbidden(message, code: "not_independent")
 }

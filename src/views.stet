@@ -51,7 +51,8 @@ pub fn of_case(id: Str, case: Case, today: Date) -> CaseView {
   claim time.days_between(result.cited_on, result.latest_deadline)
     == terms.correction_days + terms.extension_cap_days
   spec days_late = time.days_between(case.deadline, today)
-  claim result.is_overdue == (case.certificate is none and days_late > 0)
+  claim result.is_overdue
+    == (case.certificate is none and case.status is not :withdrawn and days_late > 0)
   claim result.days_overdue == if result.is_overdue { days_late } else { 0 }
 
   citation = case.citation
@@ -107,15 +108,19 @@ pub fn of_entry(entry: Entry) -> EntryView {
       result.event == "repair_rejected" and result.repair == repair and result.findings == findings
     :repair_verified(repair, findings) =>
       result.event == "repair_verified" and result.repair == repair and result.findings == findings
+    :withdrawn(reason) => result.event == "withdrawn" and result.reason == reason
   }
 
   // Nothing is shown that this kind of event doesn't have.
   spec is_extension = entry.event is :extended(_, _, _)
-  spec has_deadline = is_extension or entry.event is :cited(_)
-  claim is_extension or (result.days is none and result.reason is none)
-  claim if has_deadline { result.repair is none } else { result.deadline is none }
-  claim entry.event is :repair_uploaded(_, _) or result.account is none
-  claim entry.event is :repair_rejected(_, _) | :repair_verified(_, _) or result.findings is none
+  spec is_upload = entry.event is :repair_uploaded(_, _)
+  spec is_verdict = entry.event is :repair_rejected(_, _) | :repair_verified(_, _)
+  claim is_extension or result.days is none
+  claim is_extension or entry.event is :cited(_) or result.deadline is none
+  claim is_extension or entry.event is :withdrawn(_) or result.reason is none
+  claim is_upload or is_verdict or result.repair is none
+  claim is_upload or result.account is none
+  claim is_verdict or result.findings is none
 
   Entry { at, by, event, id: _ } = entry
   match event {
@@ -149,6 +154,7 @@ pub fn of_entry(entry: Entry) -> EntryView {
       repair,
       findings,
     }
+    :withdrawn(reason) => EntryView { event: "withdrawn", at, by, reason }
   }
 }
 

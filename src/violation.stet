@@ -1,5 +1,5 @@
-// A case, from its citation to its certificate. Only this module can make or change one, so Case's
-// claims hold of every case that's stored.
+// A case, from its citation to its certificate or its withdrawal. Only this module can make or
+// change one, so Case's claims hold of every case that's stored.
 import time { Date }
 import server/store
 import ./severity { Days, Terms }
@@ -22,7 +22,7 @@ pub data Citation {
 pub type ExtraDays = Days where it >= 1
 pub data Extension { granted_by: Text, days: ExtraDays }
 
-pub type Status = open | awaiting_reinspection | certified
+pub type Status = open | awaiting_reinspection | certified | withdrawn
 pub data Certificate { verified_by: Text, issued_on: Date }
 
 // `deadline` is the last day on which the case isn't overdue. Repairs are numbered from 1, so
@@ -43,7 +43,7 @@ pub type Case {
   claim @citation.terms.correction_days
     <= time.days_between(@citation.cited_on, @deadline)
     <= @citation.terms.correction_days + @citation.terms.extension_cap_days
-  // A case ends only in a certificate.
+  // A certified case has a certificate, and no other does.
   claim (@status is :certified) == (@certificate is not none)
   // Whoever verified the repair granted none of the extensions.
   claim if @certificate is some(certificate) {
@@ -54,8 +54,10 @@ pub type Refusal =
   | past_cap(days_left: Int)
   | repair_pending
   | repair_not_pending
-  | not_independent
+  | not_independent_to_verify
+  | not_independent_to_withdraw
   | already_certified
+  | already_withdrawn
 
 pub Case is store.Row
 
@@ -68,7 +70,7 @@ pub fn Case.new(citation: Citation) -> Case {
 
 // A repair that awaits reinspection doesn't stop the clock.
 pub fn Case.is_overdue(self, today: Date) -> Bool {
-  @status is not :certified and today > @deadline
+  @status is :open | :awaiting_reinspection and today > @deadline
 }
 
 // The furthest that extensions can carry the deadline.
@@ -83,7 +85,7 @@ pub fn Case.extension_days_left(self) -> Int { time.days_between(@deadline, @lat
 // cap is refused whole, and not cut short.
 pub fn Case.extend(edit self, granted_by: Str, days: ExtraDays) {
   claim succeeds
-    == (@status is not :certified
+    == (@status is :open | :awaiting_reinspection
       and (old @extensions).sum(extension => extension.days) + days
         <= @citation.terms.extension_cap_days)
   claim if succeeds {
@@ -95,7 +97,7 @@ pub fn Case.extend(edit self, granted_by: Str, days: ExtraDays) {
   claim identical(self, Case { ..old self, deadline: @deadline, extensions: @extensions })
   claim if fails { identical(self, old self) }
 
-  @check_uncertified()
+  @check_not_closed()
   days_left = @extension_days_left()
   if days > days_left { fail Refusal.past_cap(days_left) }
   @deadline = days_after(@deadline, days)
@@ -112,7 +114,7 @@ pub fn Case.upload_repair(edit self) {
   claim identical(self, Case { ..old self, status: @status, repair_count: @repair_count })
   claim if fails { identical(self, old self) }
 
-  @check_uncertified()
+  @check_not_closed()
   if @status is :awaiting_reinspection { fail Refusal.repair_pending }
   @repair_count += 1
   @status = :awaiting_reinspection
@@ -140,21 +142,47 @@ pub fn Case.verify(edit self, repair: Int, verified_by: Str, today: Date) {
   claim if fails { identical(self, old self) }
 
   @check_pending(repair)
-  if @extensions.any(extension => extension.granted_by == verified_by) {
-    fail Refusal.not_independent
-  }
+  if @was_extended_by(verified_by) { fail Refusal.not_independent_to_verify }
 
   @status = :certified
   @certificate = Certificate { verified_by, issued_on: today }
 }
 
-fn Case.check_uncertified(self) {
-  if @status is :certified { fail Refusal.already_certified }
+// Closes the case without a certificate. A repair that's waiting gets no verdict.
+pub fn Case.withdraw(edit self, withdrawn_by: Str) {
+  claim succeeds
+    == (old @status is :open | :awaiting_reinspection
+      and withdrawn_by != @citation.cited_by
+      and every extension in @extensions { extension.granted_by != withdrawn_by })
+  claim if succeeds { @status is :withdrawn }
+
+  claim identical(self, Case { ..old self, status: @status })
+  claim if fails { identical(self, old self) }
+
+  @check_not_closed()
+  if withdrawn_by == @citation.cited_by or @was_extended_by(withdrawn_by) {
+    fail Refusal.not_independent_to_withdraw
+  }
+
+  @status = :withdrawn
+}
+
+fn Case.was_extended_by(self, person_id: Str) -> Bool {
+  @extensions.any(extension => extension.granted_by == person_id)
+}
+
+// Every step asks this first, so that these refusals come before the others.
+fn Case.check_not_closed(self) {
+  match @status {
+    :open | :awaiting_reinspection => {}
+    :certified => fail Refusal.already_certified
+    :withdrawn => fail Refusal.already_withdrawn
+  }
 }
 
 // A verdict names its repair, so that one that arrives late can't land on a newer repair.
 fn Case.check_pending(self, repair: Int) {
-  @check_uncertified()
+  @check_not_closed()
   if @status is :open or repair != @repair_count { fail Refusal.repair_not_pending }
 }
 
