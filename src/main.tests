@@ -68,7 +68,7 @@ test "only the administrator sets a severity" with scenarios {
     }
 
     expect administrator().put("/severities/minor", terms(90, 60)).body
-      == `{"name":"minor","correction_days":90,"extension_cap_days":60}`
+      == `{"name":"minor","correction_days":90,"extension_cap_days":60,"appeal_days":30}`
   })
 }
 
@@ -78,6 +78,23 @@ test "a severity's days are from none to ten years" with scenarios {
       expect administrator().put("/severities/minor", terms(days, 5)).status() == status
       expect administrator().put("/severities/minor", terms(5, days)).status() == status
     }
+  })
+}
+
+fn set_appeal_days(appeal_days: Int) -> Reply {
+  row = json.object().put("correction_days", 30).put("extension_cap_days", 20)
+  administrator().put("/severities/hazardous", row.put("appeal_days", appeal_days).finish())
+}
+
+test "a severity's appeal days are from none to ten years, and 30 if they're left out"
+    with scenarios {
+  with_server(() => {
+    for days in [0, 3_650] { expect set_appeal_days(days).int_at("appeal_days") == days }
+    for days in [-1, 3_651] { expect set_appeal_days(days).status() == 400 }
+    expect administrator().get("/severities").int_at("severities.0.appeal_days") == 3_650
+
+    expect administrator().put("/severities/hazardous", terms(5, 5)).int_at("appeal_days") == 30
+    expect administrator().get("/severities").int_at("severities.0.appeal_days") == 30
   })
 }
 
@@ -315,6 +332,17 @@ test "extensions that are asked for at once can't pass the cap together" with sc
     statuses = simulate(only: [], () => tasks.map_index(3, i => extend(staff[i], case, 8).status()))
     expect statuses.sorted() == [201, 201, 409]
     expect office.olga.get(case).text_at("deadline") == "2027-04-16"
+  })
+}
+
+test "neither an extension nor a later table moves the last day to appeal" with scenarios {
+  with_server(() => {
+    office = open_office()
+    expect set_appeal_days(10).status() == 200
+    case = office.new_case()
+    expect set_appeal_days(0).status() == 200
+    expect cite(office.ian, "olga").text_at("appeal_by") == "2027-03-01"
+    expect extend(office.sue, case, 5).text_at("appeal_by") == "2027-03-11"
   })
 }
 
@@ -657,6 +685,7 @@ test "a history says who took each step, when, and what it was" with scenarios {
 test "a certificate and its case say what's on record" with scenarios {
   with_server(() => {
     office = open_office()
+    expect set_appeal_days(10).status() == 200
     case = office.eventful_case()
     id = case.trim_prefix("/cases/")
     wait(day * 60)
@@ -689,6 +718,7 @@ test "a certificate and its case say what's on record" with scenarios {
       .put("days_overdue", 0)
       .put("status", "certified")
       .put("repair_count", 2)
+      .put("appeal_by", "2027-03-11")
       .finish()
     for client in [office.olga, office.sue] {
       expect client.get("{case}/certificate").body == certificate

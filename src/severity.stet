@@ -7,5 +7,7 @@ pub type SeverityName = Text
 // Ten years is far more than an office allows, and keeps a slip of the keyboard out of the table.
 pub type Days = Int where 0 <= it <= 3_650
 
-// How long an owner has to correct a violation, and how many days its extensions may add in all.
-pub data Terms { correction_days: Days, extension_cap_days: Days }
+// How long an owner has to correct a violation, how many days its extensions may add in all, and
+// how long they have to appeal. Severities and cases from before there were appeals are read with
+// this default, so it mustn't change.
+pub data Terms { correction_days: Days, extension_cap_days: Days, appeal_days: Days = 30 }

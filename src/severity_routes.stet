@@ -12,14 +12,21 @@ pub fn add_routes(edit router: http.Router<Text>) {
   router.write("DELETE /severities/:name", remove)
 }
 
-data NewTerms is Json { correction_days: Days, extension_cap_days: Days }
-data SeverityView is Json { name: Text, correction_days: Int, extension_cap_days: Int }
+data NewTerms is Json { correction_days: Days, extension_cap_days: Days, appeal_days: Days = 30 }
+
+data SeverityView is Json {
+  name: Text,
+  correction_days: Int,
+  extension_cap_days: Int,
+  appeal_days: Int,
+}
 
 fn view(name: Str, terms: Terms) -> SeverityView {
   SeverityView {
     name,
     correction_days: terms.correction_days,
     extension_cap_days: terms.extension_cap_days,
+    appeal_days: terms.appeal_days,
   }
 }
 
@@ -36,6 +43,7 @@ fn set(caller: Staff<Text>, request: Request, name: SeverityName, new: NewTerms)
     terms = Terms {
       correction_days: new.correction_days,
       extension_cap_days: new.extension_cap_days,
+      appeal_days: new.appeal_days,
     }
 
     state.severities.put(name, terms)

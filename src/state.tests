@@ -19,7 +19,7 @@ fn broken_rule(user_id: Str, before: State, make_edit: fn(edit State)) -> Text? 
   tx.broken_rule.map(rule => "{rule.text()}")
 }
 
-const hazardous = Terms { correction_days: 30, extension_cap_days: 20 }
+const hazardous = Terms { correction_days: 30, extension_cap_days: 20, appeal_days: 10 }
 
 test "only the administrator changes the table of severities" {
   expect broken_rule(administrator, State {}, state => state.severities.put("a", hazardous)) is none
@@ -100,6 +100,8 @@ test "an inspector cites an owner, on the table's terms" {
   expect broken_by_case("sue", none, Case(citation)) == rule
   expect broken_by_case("sue", none, Case(Citation { ..citation, cited_by: "sue" })) == rule
   expect broken_by_case("ian", none, Case(Citation { ..citation, terms: lenient })) == rule
+  hasty = Terms { ..hazardous, appeal_days: 9 }
+  expect broken_by_case("ian", none, Case(Citation { ..citation, terms: hasty })) == rule
   expect broken_by_case("ian", none, Case(citation), "otto") == rule
   expect broken_by_case("ian", none, Case(Citation { ..citation, owner_id: "sue" }), "sue") == rule
 }

@@ -24,6 +24,7 @@ pub data CaseView {
   days_overdue: Int,
   status: Status,
   repair_count: Int,
+  appeal_by: Date,
 }
 
 pub CaseView is Json
@@ -50,6 +51,7 @@ pub fn of_case(id: Str, case: Case, today: Date) -> CaseView {
   claim result.extension_days_left == terms.extension_cap_days - case.extensions.sum(it => it.days)
   claim time.days_between(result.cited_on, result.latest_deadline)
     == terms.correction_days + terms.extension_cap_days
+  claim time.days_between(result.cited_on, result.appeal_by) == terms.appeal_days
   spec days_late = time.days_between(case.deadline, today)
   claim result.is_overdue
     == (case.certificate is none and case.status is not :withdrawn and days_late > 0)
@@ -76,6 +78,7 @@ pub fn of_case(id: Str, case: Case, today: Date) -> CaseView {
     days_overdue: if case.is_overdue(today) { time.days_between(case.deadline, today) } else { 0 },
     status: case.status,
     repair_count: case.repair_count,
+    appeal_by: case.appeal_by(),
   }
 }
 

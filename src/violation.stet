@@ -8,7 +8,7 @@ pub type Address = Text where not it.is_blank() and it.char_count() <= 300
 pub type Statement = Text where not it.is_blank() and it.char_count() <= 10_000
 
 // What the inspector cited. `terms` is the severity's row as it was that day, so that a later
-// change to the table moves neither the deadline nor the cap.
+// change to the table doesn't move the deadline, the cap or the last day to appeal.
 pub data Citation {
   owner_id: Text,
   address: Address,
@@ -80,6 +80,9 @@ pub fn Case.latest_deadline(self) -> Date {
 }
 
 pub fn Case.extension_days_left(self) -> Int { time.days_between(@deadline, @latest_deadline()) }
+
+// The last day on which the owner may appeal. Extensions don't move it.
+pub fn Case.appeal_by(self) -> Date { days_after(@citation.cited_on, @citation.terms.appeal_days) }
 
 // Adds to the current deadline, even if that has passed. An extension that doesn't fit under the
 // cap is refused whole, and not cut short.
