@@ -32,7 +32,15 @@ pub fn writer_for(state: State, tx: Tx) -> Viewer {
   }
 }
 
-pub type Action = see_people | see_every_case | cite | extend | upload_repair | reinspect | withdraw
+pub type Action =
+  | see_people
+  | see_every_case
+  | cite
+  | extend
+  | upload_repair
+  | reinspect
+  | appeal
+  | withdraw
 
 table may(role: Role?, is_administrator: Bool, action: Action) -> Bool {
   _                                     | true | :see_people                    => true
@@ -40,7 +48,7 @@ table may(role: Role?, is_administrator: Bool, action: Action) -> Bool {
   some(:inspector) or some(:supervisor) | _    | :see_people or :see_every_case => true
   some(:inspector) or some(:supervisor) | _    | :extend or :reinspect          => true
   some(:supervisor)                     | _    | :withdraw                      => true
-  some(:owner)                          | _    | :upload_repair                 => true
+  some(:owner)                          | _    | :upload_repair or :appeal      => true
   _                                     | _    | _                              => false
 }
 

@@ -6,7 +6,7 @@ import server/store
 import ./history { Entry }
 import ./violation { Case }
 
-pub type Selection = all | open | awaiting_reinspection | certified | withdrawn | overdue
+pub type Selection = all | open | awaiting_reinspection | certified | withdrawn | appealed | overdue
 
 pub fn Selection.includes(self, case: Case, today: Date) -> Bool {
   claim result == match self {
@@ -15,6 +15,7 @@ pub fn Selection.includes(self, case: Case, today: Date) -> Bool {
     :awaiting_reinspection => case.status is :awaiting_reinspection
     :certified => case.certificate is not none
     :withdrawn => case.status is :withdrawn
+    :appealed => case.appeal is :pending
     :overdue => case.certificate is none and case.status is not :withdrawn and today > case.deadline
   }
 
@@ -56,13 +57,17 @@ fn selections_of(case: Case) -> List<Selection> {
   claim result.has(:awaiting_reinspection) == (case.status is :awaiting_reinspection)
   claim result.has(:certified) == (case.certificate is not none)
   claim result.has(:withdrawn) == (case.status is :withdrawn)
+  claim result.has(:appealed) == (case.appeal is :pending)
   claim result.has(:overdue) == (case.certificate is none and case.status is not :withdrawn)
   claim every selection in result { result.count(other => other == selection) == 1 }
 
-  match case.status {
+  var selections: List<Selection> = match case.status {
     :open => [:all, :open, :overdue]
     :awaiting_reinspection => [:all, :awaiting_reinspection, :overdue]
     :certified => [:all, :certified]
     :withdrawn => [:all, :withdrawn]
   }
+
+  if case.appeal is :pending { selections.push(:appealed) }
+  selections
 }

@@ -606,6 +606,7 @@ test "a closed case takes no more steps, and says so before any other refusal" w
       upload(office.olga, case),
       reject(sam, case, 2),
       verify(office.sue, case),
+      appeal(office.olga, case),
       withdraw(office.ian, case),
       withdraw(office.sue, case),
       withdraw(sam, case),
@@ -630,6 +631,62 @@ test "of a withdrawal and an extension or a verification by one person at once, 
 
     expect statuses == [201, 409] or statuses == [if is_extension { 403 } else { 409 }, 201]
     expect (office.olga.get(case).text_at("status") == "withdrawn") == (statuses[0] == 201)
+  })
+}
+
+// ## Appeals
+
+fn appeal(by: TestClient, case: Str) -> Reply {
+  by.post("{case}/appeal", `{"grounds":"That isn't my building."}`)
+}
+
+test "only its owner appeals a case, and only once" with scenarios {
+  with_server(() => {
+    office = open_office()
+    case = office.new_case()
+    expect appeal(office.otto, case).status() == 404
+    for other in [office.ian, office.sue, administrator()] {
+      expect_error(appeal(other, case), 403, "not_allowed")
+    }
+
+    statuses = simulate(only: [], () => tasks.map_index(2, _ => appeal(office.olga, case).status()))
+    expect statuses.sorted() == [201, 409]
+    expect events_of(office.olga, case) == ["cited", "appealed"]
+  })
+}
+
+test "a pending appeal holds up verification, and neither the clock nor any other step"
+    with scenarios {
+  with_server(() => {
+    office = open_office()
+    case = office.new_case()
+    expect appeal(office.olga, case).text_at("appeal") == "pending"
+    expect lists_with(office.olga, case) == ["all", "appealed", "open"]
+
+    wait(day * 60)
+    expect extend(office.ian, case, 1).status() == 201
+    expect upload(office.olga, case).status() == 201
+    expect reject(office.ian, case).status() == 201
+    expect upload(office.olga, case).text_at("appeal") == "pending"
+    expect_error(verify(office.sue, case, 2), 409, "appeal_pending")
+    expect lists_with(office.sue, case) == ["all", "appealed", "awaiting_reinspection", "overdue"]
+
+    expect withdraw(office.sue, case).text_at("appeal") == "granted"
+    expect lists_with(office.sue, case) == ["all", "withdrawn"]
+  })
+}
+
+test "of an appeal and a verification at once, just one succeeds" with scenarios {
+  with_server(() => {
+    office = open_office()
+    case = office.new_case()
+    expect upload(office.olga, case).status() == 201
+    statuses = simulate(only: [], () => tasks.map_index(2, i => {
+      (if i == 0 { appeal(office.olga, case) } else { verify(office.sue, case) }).status()
+    }))
+
+    expect statuses.sorted() == [201, 409]
+    expect (office.olga.get("{case}/certificate").status() == 200) == (statuses[1] == 201)
   })
 }
 
@@ -718,6 +775,7 @@ test "a certificate and its case say what's on record" with scenarios {
       .put("days_overdue", 0)
       .put("status", "certified")
       .put("repair_count", 2)
+      .put("appeal", "none")
       .put("appeal_by", "2027-03-11")
       .finish()
     for client in [office.olga, office.sue] {
@@ -762,7 +820,9 @@ fn listed(by: TestClient, show: Str) -> List<Text> {
   }
 }
 
-const list_names = ["overdue", "open", "awaiting_reinspection", "certified", "withdrawn", "all"]
+const list_names = [
+  "overdue", "open", "awaiting_reinspection", "certified", "withdrawn", "appealed", "all",
+]
 
 // Returns the names of the lists in which `by` finds this case, in alphabetical order.
 fn lists_with(by: TestClient, case: Str) -> List<Text> {
@@ -923,7 +983,10 @@ test "no text may be blank or over its limit" with scenarios {
     }
 
     mistaken = office.new_case()
-    for (client, path, field) in [(office.sue, "{mistaken}/withdrawal", "reason")] {
+    for (client, path, field) in [
+      (office.olga, "{mistaken}/appeal", "grounds"),
+      (office.sue, "{mistaken}/withdrawal", "reason"),
+    ] {
       expect_text_limit(10_000, text => {
         client.post(path, json.object().put(field, text).finish())
       })
@@ -1004,6 +1067,19 @@ test "every reply changes its date at the office's midnight" with scenarios {
 
     expect verify(office.sue, case, 2).status() == 201
     expect office.olga.get("{case}/certificate").text_at("issued_on") == today
+  })
+}
+
+test "the time to appeal ends at the office's midnight" with scenarios {
+  (zone, midnight) = each(zones)
+  with_server_in(zone, () => {
+    office = open_office()
+    (in_time, too_late) = (office.new_case(), office.new_case())
+    day_ends = time.parse(midnight) else panic("that's a time")
+    wait(day_ends - 1m - Clock.now())
+    expect appeal(office.olga, in_time).text_at("appeal_by") == "2027-03-31"
+    wait(day_ends - Clock.now())
+    expect_error(appeal(office.olga, too_late), 409, "appeal_too_late")
   })
 }
 
@@ -1184,6 +1260,7 @@ fn set_up_owner(name: Str) -> Customer {
   expect verify(inspector, certified, 2).status() == 201
   expect owner.get("{certified}/certificate").status() == 200
   expect upload(owner, waiting).status() == 201
+  for case in [waiting, withdrawn] { expect appeal(owner, case).status() == 201 }
   expect withdraw(supervisor, withdrawn).status() == 201
   Customer {
     people: [owner],
@@ -1231,7 +1308,7 @@ test "another owner can't tell that Olga was cited" with scenarios {
 
 test "another owner can't tell how far Olga's case has come" with scenarios {
   set_time_limit(120s)
-  status = each("open", "awaiting_reinspection", "certified", "withdrawn")
+  status = each("open", "awaiting_reinspection", "certified", "appealed", "withdrawn")
   two_worlds.run(with_server, worlds => {
     (office, sam) = (open_office(), add_person("sam", "supervisor"))
     expect extend(office.sue, "/cases/{cite(office.ian, "otto").text_at("id")}", 1).status() == 201
@@ -1241,12 +1318,13 @@ test "another owner can't tell how far Olga's case has come" with scenarios {
       expect extend(office.sue, case, 1).status() == 201
       if status != "open" { expect upload(office.olga, case).status() == 201 }
       if status == "certified" { expect verify(office.ian, case).status() == 201 }
+      if status == "appealed" { expect appeal(office.olga, case).status() == 201 }
       if status == "withdrawn" { expect withdraw(sam, case).status() == 201 }
       cited
     })
 
-    // Otto is cited both before and after her, and his cases fall overdue.
-    expect cite(office.ian, "otto").status() == 201
+    // Otto is cited both before and after her, he appeals, and his cases fall overdue.
+    expect appeal(office.otto, "/cases/{cite(office.ian, "otto").text_at("id")}").status() == 201
     wait(day * 60)
     for show in list_names {
       worlds.also_get(["/cases?show={show}&limit=1", "/cases?show={show}&limit=2"])

@@ -1,5 +1,6 @@
 // The stored data, and the rules that every change to it has to follow.
 import error
+import time
 import server/private_rows { Private }
 import server/saved_state { Tx }
 import server/store
@@ -8,7 +9,7 @@ import ./history { Entry, Event }
 import ./listing { CaseIndexes, HistoryIndexes }
 import ./person { Person, Role }
 import ./severity { Terms }
-import ./violation { Case, Extension }
+import ./violation { Appeal, Case, Extension }
 
 // The role that signing in gives the administrator. Everyone else gets 0, and has a Role in
 // `people`.
@@ -142,7 +143,8 @@ pub State is saved_state.Stored {
       is_staff or cases.all_changes(before.cases, (_, was, now) => {
         (some(original), some(stored)) = (was, now) else return false
         original.owner == tx.user_id
-          and unlocked(stored).status is :awaiting_reinspection
+          and (unlocked(stored).status == unlocked(original).status
+            or unlocked(stored).status is :awaiting_reinspection)
           and unlocked(stored).deadline == unlocked(original).deadline
       }),
     )
@@ -183,6 +185,34 @@ pub State is saved_state.Stored {
       }),
     )
     proved require kept_dates
+
+    kept_appealing = tx.keeps_rule(
+      "only its owner appeals a case, once and in time",
+      cases.all_changes(before.cases, (_, was, now) => {
+        case = unlocked(now else return true)
+        earlier: Appeal = if was is some(stored) { unlocked(stored).appeal } else { :not_filed }
+        match earlier {
+          :pending => true  // The next rule says how it may end.
+          :not_filed if case.appeal is :pending => tx.user_id == case.citation.owner_id
+            and time.days_between(case.citation.cited_on, today) <= case.citation.terms.appeal_days
+          else => case.appeal == earlier
+        }
+      }),
+    )
+    proved require kept_appealing
+
+    kept_appeals = tx.keeps_rule(
+      "an appeal is pending until a supervisor who didn't cite the case decides it",
+      cases.all_changes(before.cases, (_, was, now) => {
+        original = unlocked(was else return true)
+        original.appeal is not :pending or match unlocked(now else return false).appeal {
+          :not_filed => false
+          :pending => true
+          :granted => is_supervisor and tx.user_id != original.citation.cited_by
+        }
+      }),
+    )
+    proved require kept_appeals
 
     kept_certificates = tx.keeps_rule(
       "a certified case never changes",

@@ -265,6 +265,34 @@ test "a withdrawn case never changes" {
   expect broken_by_case("sue", withdrawn_by("sue", case), case) == "a withdrawn case never changes"
 }
 
+fn appealed(take case: Case) -> Case {
+  case.file_appeal(case.citation.cited_on)
+  case
+}
+
+fn cited_on(date: Date) -> Case { Case(Citation { ..citation, cited_on: date }) }
+
+test "only its owner appeals a case, once and in time" {
+  rule = "only its owner appeals a case, once and in time"
+  (case, too_old) = (cited_on(day(-10)), cited_on(day(-11)))
+  expect broken_by_case("olga", case, appealed(case), event: :appealed("Not mine.")) is none
+  expect broken_by_case("olga", too_old, appealed(too_old)) == rule
+  expect broken_by_case("sue", case, appealed(case)) == rule
+  expect broken_by_case("ian", none, appealed(Case(citation))) == rule
+  expect broken_by_case("sue", case, withdrawn_by("sue", appealed(case))) == rule
+}
+
+test "an appeal is pending until a supervisor who didn't cite the case decides it" {
+  rule = "an appeal is pending until a supervisor who didn't cite the case decides it"
+  case = Case(citation)
+  for person in ["olga", "ian", "sue"] {
+    expect broken_by_case(person, appealed(case), case) == rule
+  }
+
+  expect broken_by_case("sue", appealed(repaired(case)), verified_by("sue", repaired(case))) == rule
+  expect broken_by_case("sue", appealed(case), withdrawn_by("sue", case)) == rule
+}
+
 const agreement = "a new history entry comes next, and says what happened to its case"
 
 fn after_rejection(take case: Case) -> Case {
@@ -274,7 +302,7 @@ fn after_rejection(take case: Case) -> Case {
 
 // Each kind of event, with the right numbers for the steps below and with wrong ones.
 fn events() -> List<Event> {
-  var all: List<Event> = [:withdrawn("A mistake.")]
+  var all: List<Event> = [:appealed("Not mine."), :withdrawn("A mistake.")]
   for deadline in [day(30), day(31), day(32), day(50)] {
     all.push(:cited(deadline))
     for days in 0..=2 { all.push(:extended(days, "Rain.", deadline)) }
@@ -313,6 +341,9 @@ test "a step can only be recorded as what it was" {
   expect_only_record("sue", waiting, verified_by("sue", waiting), :repair_verified(2, "Sound."))
   for case in [reopened, waiting] {
     expect_only_record("sue", case, withdrawn_by("sue", case), :withdrawn("A mistake."))
+    pending = appealed(case)
+    expect_only_record("olga", case, pending, :appealed("Not mine."))
+    expect_only_record("sue", pending, withdrawn_by("sue", pending), :withdrawn("A mistake."))
   }
 }
 
@@ -324,6 +355,8 @@ test "an entry can't stand for no step, for two, or for one that's undone" {
   expect_only_record("ian", none, waiting, none)
   expect_only_record("ian", waiting, after_rejection(repaired(extended)), none)
   expect_only_record("ian", after_rejection(waiting), waiting, none)
+  expect_only_record("olga", case, case, none)
+  expect_only_record("olga", case, appealed(waiting), none)
   expect_only_record("olga", case, repaired(after_rejection(waiting)), none)
   expect_only_record("olga", repaired(after_rejection(waiting)), waiting, none)
 }

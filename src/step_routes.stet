@@ -18,6 +18,7 @@ pub fn add_routes(edit router: http.Router<Text>) {
   router.write("POST /cases/:id/repairs", upload_repair)
   router.write("POST /cases/:id/repairs/:repair/rejection", reject)
   router.write("POST /cases/:id/repairs/:repair/verification", verify)
+  router.write("POST /cases/:id/appeal", file_appeal)
   router.write("POST /cases/:id/withdrawal", withdraw)
 }
 
@@ -103,6 +104,24 @@ fn verify(
   })
 }
 
+data NewAppeal is Json { grounds: Statement }
+
+fn file_appeal(caller: SignedIn<Text>, request: Request, id: Str, new: NewAppeal) -> Response {
+  database.write(request, caller, (state, tx) => {
+    claim before State.save_case(_, _, saved_id, _, event) {
+      saved_id == id and event == :appealed(new.grounds)
+    }
+
+    claim if succeeds { State.save_case returned _ }
+
+    var case = access.case_to_change(state, tx, id, :appeal)
+    today = calendar.date_at(tx.now)
+    case.file_appeal(today) catch refusal { fail explained(refusal) }
+    state.save_case(edit tx, id, case, :appealed(new.grounds))
+    http.json_of(201, views.of_case(id, case, today))
+  })
+}
+
 data Explanation is Json { reason: Statement }
 
 fn withdraw(caller: SignedIn<Text>, request: Request, id: Str, given: Explanation) -> Response {
@@ -127,6 +146,9 @@ fn explained(refusal: Refusal) -> error.Error {
     :repair_not_pending => {
       error.conflict("that repair isn't awaiting reinspection", code: "repair_not_pending")
     }
+    :already_appealed => error.conflict("a case has only one appeal", code: "already_appealed")
+    :appeal_too_late => error.conflict("the last day to appeal has passed", code: "appeal_too_late")
+    :appeal_pending => error.conflict("an appeal awaits an answer", code: "appeal_pending")
     :not_independent_to_verify =>
       not_independent("you extended this case, so someone else must verify")
     :not_independent_to_withdraw =>

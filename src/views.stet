@@ -3,7 +3,7 @@
 import json { Json }
 import time { Date }
 import ./history { Entry }
-import ./violation { Case, Status }
+import ./violation { Appeal, Case, Status }
 
 pub data ExtensionView { granted_by: Text, days: Int }
 
@@ -24,6 +24,7 @@ pub data CaseView {
   days_overdue: Int,
   status: Status,
   repair_count: Int,
+  appeal: Appeal,
   appeal_by: Date,
 }
 
@@ -41,6 +42,7 @@ pub fn of_case(id: Str, case: Case, today: Date) -> CaseView {
     and result.deadline == case.deadline
     and result.status == case.status
     and result.repair_count == case.repair_count
+    and result.appeal == case.appeal
   claim result.extensions.size == case.extensions.size and every i in 0..case.extensions.size {
     result.extensions[i].granted_by == case.extensions[i].granted_by
       and result.extensions[i].days == case.extensions[i].days
@@ -78,6 +80,7 @@ pub fn of_case(id: Str, case: Case, today: Date) -> CaseView {
     days_overdue: if case.is_overdue(today) { time.days_between(case.deadline, today) } else { 0 },
     status: case.status,
     repair_count: case.repair_count,
+    appeal: case.appeal,
     appeal_by: case.appeal_by(),
   }
 }
@@ -93,6 +96,7 @@ pub data EntryView {
   repair: Int? = none,
   account: Text? = none,
   findings: Text? = none,
+  grounds: Text? = none,
 }
 
 pub EntryView is Json
@@ -112,6 +116,7 @@ pub fn of_entry(entry: Entry) -> EntryView {
     :repair_verified(repair, findings) =>
       result.event == "repair_verified" and result.repair == repair and result.findings == findings
     :withdrawn(reason) => result.event == "withdrawn" and result.reason == reason
+    :appealed(grounds) => result.event == "appealed" and result.grounds == grounds
   }
 
   // Nothing is shown that this kind of event doesn't have.
@@ -124,6 +129,7 @@ pub fn of_entry(entry: Entry) -> EntryView {
   claim is_upload or is_verdict or result.repair is none
   claim is_upload or result.account is none
   claim is_verdict or result.findings is none
+  claim entry.event is :appealed(_) or result.grounds is none
 
   Entry { at, by, event, id: _ } = entry
   match event {
@@ -158,6 +164,7 @@ pub fn of_entry(entry: Entry) -> EntryView {
       findings,
     }
     :withdrawn(reason) => EntryView { event: "withdrawn", at, by, reason }
+    :appealed(grounds) => EntryView { event: "appealed", at, by, grounds }
   }
 }
 

@@ -1,5 +1,6 @@
 // A case, from its citation to its certificate or its withdrawal. Only this module can make or
 // change one, so Case's claims hold of every case that's stored.
+import json { Json }
 import time { Date }
 import server/store
 import ./severity { Days, Terms }
@@ -25,6 +26,10 @@ pub data Extension { granted_by: Text, days: ExtraDays }
 pub type Status = open | awaiting_reinspection | certified | withdrawn
 pub data Certificate { verified_by: Text, issued_on: Date }
 
+// A case has one appeal at most, so it never returns to `not_filed`.
+pub type Appeal = not_filed | pending | granted
+pub Appeal is Json { not_filed as "none" }
+
 // `deadline` is the last day on which the case isn't overdue. Repairs are numbered from 1, so
 // `repair_count` is also the number of the latest.
 pub type Case {
@@ -34,6 +39,7 @@ pub type Case {
   pub readonly repair_count: Size = 0,
   pub readonly status: Status = :open,
   pub readonly certificate: Certificate? = none,
+  pub readonly appeal: Appeal = :not_filed,
 }
   // The deadline is the table's, plus the extensions.
   claim time.days_between(@citation.cited_on, @deadline)
@@ -49,11 +55,18 @@ pub type Case {
   claim if @certificate is some(certificate) {
     every extension in @extensions { extension.granted_by != certificate.verified_by }
   }
+  // No case closes with its appeal unanswered.
+  claim if @appeal is :pending { @status is :open | :awaiting_reinspection }
+  // An owner who has won their appeal has no citation left to answer.
+  claim if @appeal is :granted { @status is :withdrawn }
 
 pub type Refusal =
   | past_cap(days_left: Int)
   | repair_pending
   | repair_not_pending
+  | already_appealed
+  | appeal_too_late
+  | appeal_pending
   | not_independent_to_verify
   | not_independent_to_withdraw
   | already_certified
@@ -63,7 +76,7 @@ pub Case is store.Row
 
 pub fn Case.new(citation: Citation) -> Case {
   claim result.citation == citation and result.extensions.is_empty()
-  claim result.status is :open and result.repair_count == 0
+  claim result.status is :open and result.repair_count == 0 and result.appeal is :not_filed
 
   Case { citation, deadline: days_after(citation.cited_on, citation.terms.correction_days) }
 }
@@ -136,6 +149,7 @@ pub fn Case.verify(edit self, repair: Int, verified_by: Str, today: Date) {
   claim succeeds
     == (old @status is :awaiting_reinspection
       and repair == @repair_count
+      and @appeal is not :pending
       and every extension in @extensions { extension.granted_by != verified_by })
   claim if succeeds {
     @certificate == Certificate { verified_by, issued_on: today }
@@ -147,19 +161,37 @@ pub fn Case.verify(edit self, repair: Int, verified_by: Str, today: Date) {
   @check_pending(repair)
   if @was_extended_by(verified_by) { fail Refusal.not_independent_to_verify }
 
+  if @appeal is :pending { fail Refusal.appeal_pending }
   @status = :certified
   @certificate = Certificate { verified_by, issued_on: today }
 }
 
-// Closes the case without a certificate. A repair that's waiting gets no verdict.
+pub fn Case.file_appeal(edit self, today: Date) {
+  claim succeeds
+    == (@status is :open | :awaiting_reinspection
+      and old @appeal is :not_filed
+      and time.days_between(@citation.cited_on, today) <= @citation.terms.appeal_days)
+  claim identical(self, Case { ..old self, appeal: if succeeds { :pending } else { old @appeal } })
+
+  @check_not_closed()
+  if @appeal is not :not_filed { fail Refusal.already_appealed }
+  if today > @appeal_by() { fail Refusal.appeal_too_late }
+  @appeal = :pending
+}
+
+// Closes the case without a certificate, which is the only way that an appeal is granted. A repair
+// that's waiting gets no verdict.
 pub fn Case.withdraw(edit self, withdrawn_by: Str) {
   claim succeeds
     == (old @status is :open | :awaiting_reinspection
       and withdrawn_by != @citation.cited_by
       and every extension in @extensions { extension.granted_by != withdrawn_by })
-  claim if succeeds { @status is :withdrawn }
+  claim if succeeds {
+    @status is :withdrawn
+      and @appeal == if old @appeal is :pending { :granted } else { old @appeal }
+  }
 
-  claim identical(self, Case { ..old self, status: @status })
+  claim identical(self, Case { ..old self, status: @status, appeal: @appeal })
   claim if fails { identical(self, old self) }
 
   @check_not_closed()
@@ -168,6 +200,7 @@ pub fn Case.withdraw(edit self, withdrawn_by: Str) {
   }
 
   @status = :withdrawn
+  if @appeal is :pending { @appeal = :granted }
 }
 
 fn Case.was_extended_by(self, person_id: Str) -> Bool {
