@@ -32,6 +32,7 @@ pub fn writer_for(state: State, tx: Tx) -> Viewer {
   }
 }
 
+// `appeal` covers retracting one too.
 pub type Action =
   | see_people
   | see_every_case
@@ -40,6 +41,7 @@ pub type Action =
   | upload_repair
   | reinspect
   | appeal
+  | deny_appeal
   | withdraw
 
 table may(role: Role?, is_administrator: Bool, action: Action) -> Bool {
@@ -47,7 +49,7 @@ table may(role: Role?, is_administrator: Bool, action: Action) -> Bool {
   some(:inspector)                      | _    | :cite                          => true
   some(:inspector) or some(:supervisor) | _    | :see_people or :see_every_case => true
   some(:inspector) or some(:supervisor) | _    | :extend or :reinspect          => true
-  some(:supervisor)                     | _    | :withdraw                      => true
+  some(:supervisor)                     | _    | :deny_appeal or :withdraw      => true
   some(:owner)                          | _    | :upload_repair or :appeal      => true
   _                                     | _    | _                              => false
 }

@@ -11,6 +11,8 @@ pub type Event =
   | repair_verified(repair: Int, findings: Text)
   | withdrawn(reason: Text)
   | appealed(grounds: Text)
+  | appeal_retracted(reason: Text)
+  | appeal_denied(reason: Text)
 
 // `id` puts the entries of all cases in order, which `at` can't, since a clock may stand still or
 // go back. The oldest entries have none, and come before all the others.
@@ -29,6 +31,7 @@ pub fn Event.describes(self, was: Case?, now: Case) -> Bool {
   has_same_repairs = now.repair_count == earlier.repair_count
   has_same_appeal = now.appeal == earlier.appeal
   has_same_status = now.status == earlier.status
+  is_only_appeal = has_same_deadline and has_same_repairs and has_same_status
   match self {
     :cited(_) => false
     :extended(days, _, deadline) => deadline == now.deadline
@@ -56,9 +59,9 @@ pub fn Event.describes(self, was: Case?, now: Case) -> Bool {
       and has_same_deadline
       and (has_same_appeal or (earlier.appeal, now.appeal) is (:pending, :granted))
       and (earlier.status, now.status) is (:open | :awaiting_reinspection, :withdrawn)
-    :appealed(_) => has_same_repairs
-      and has_same_deadline
-      and has_same_status
-      and (earlier.appeal, now.appeal) is (:not_filed, :pending)
+    :appealed(_) => is_only_appeal and (earlier.appeal, now.appeal) is (:not_filed, :pending)
+    :appeal_retracted(_) =>
+      is_only_appeal and (earlier.appeal, now.appeal) is (:pending, :retracted)
+    :appeal_denied(_) => is_only_appeal and (earlier.appeal, now.appeal) is (:pending, :denied)
   }
 }

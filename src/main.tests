@@ -607,6 +607,8 @@ test "a closed case takes no more steps, and says so before any other refusal" w
       reject(sam, case, 2),
       verify(office.sue, case),
       appeal(office.olga, case),
+      retract(office.olga, case),
+      deny(office.ian, case),
       withdraw(office.ian, case),
       withdraw(office.sue, case),
       withdraw(sam, case),
@@ -638,6 +640,14 @@ test "of a withdrawal and an extension or a verification by one person at once, 
 
 fn appeal(by: TestClient, case: Str) -> Reply {
   by.post("{case}/appeal", `{"grounds":"That isn't my building."}`)
+}
+
+fn retract(by: TestClient, case: Str) -> Reply {
+  by.post("{case}/appeal/retraction", `{"reason":"It's mine after all."}`)
+}
+
+fn deny(by: TestClient, case: Str) -> Reply {
+  by.post("{case}/appeal/denial", `{"reason":"The deed is in your name."}`)
 }
 
 test "only its owner appeals a case, and only once" with scenarios {
@@ -673,6 +683,80 @@ test "a pending appeal holds up verification, and neither the clock nor any othe
 
     expect withdraw(office.sue, case).text_at("appeal") == "granted"
     expect lists_with(office.sue, case) == ["all", "withdrawn"]
+  })
+}
+
+test "only its owner retracts an appeal, and only a supervisor who didn't cite the case denies it"
+    with scenarios {
+  with_server(() => {
+    office = open_office()
+    (case, ivy) = (office.new_case(), add_person("ivy", "inspector"))
+    expect appeal(office.olga, case).status() == 201
+    expect retract(office.otto, case).status() == 404
+    for other in [ivy, office.sue, administrator()] {
+      expect_error(retract(other, case), 403, "not_allowed")
+    }
+
+    for other in [ivy, office.olga, office.otto, administrator()] {
+      expect_error(deny(other, case), 403, "not_allowed")
+    }
+
+    promote("ian")
+    expect_error(deny(office.ian, case), 403, "not_independent")
+    expect extend(office.sue, case, 1).text_at("appeal") == "pending"
+    expect deny(office.sue, case).status() == 201
+  })
+}
+
+test "an appeal can end on any later day, and the case goes on without another" with scenarios {
+  ending = each("retracted", "denied")
+  with_server(() => {
+    office = open_office()
+    (to_certify, to_withdraw) = (office.new_case(), office.new_case())
+    for case in [to_certify, to_withdraw] {
+      expect appeal(office.olga, case).status() == 201
+      expect upload(office.olga, case).status() == 201
+    }
+
+    // The first ends while there's still time to appeal, and the second long after.
+    for case in [to_certify, to_withdraw] {
+      before = office.olga.get(case).body
+      ended = if ending == "retracted" {
+        retract(office.olga, case)
+      } else {
+        deny(office.sue, case)
+      }
+
+      expect ended.status() == 201 and ended.body == before.replace("pending", ending)
+      expect not listed(office.sue, "appealed").has(case)
+      expect_error(appeal(office.olga, case), 409, "already_appealed")
+      expect_error(retract(office.olga, case), 409, "appeal_not_pending")
+      expect_error(deny(office.sue, case), 409, "appeal_not_pending")
+      wait(day * 400)
+    }
+
+    expect verify(office.sue, to_certify).text_at("appeal") == ending
+    expect withdraw(office.sue, to_withdraw).text_at("appeal") == ending
+  })
+}
+
+test "of a retraction, a denial and a withdrawal at once, just one ends the appeal" with scenarios {
+  with_server(() => {
+    office = open_office()
+    case = office.new_case()
+    expect appeal(office.olga, case).status() == 201
+    statuses = simulate(only: [], () => tasks.map_index(3, i => match i {
+      0 => retract(office.olga, case).status()
+      1 => deny(office.sue, case).status()
+      else => withdraw(office.sue, case).status()
+    }))
+
+    expect statuses == match office.olga.get(case).text_at("appeal") {
+      "retracted" => [201, 409, 201]
+      "denied" => [409, 201, 201]
+      "granted" => [409, 409, 201]
+      else => panic("the appeal hasn't ended")
+    }
   })
 }
 
@@ -735,6 +819,35 @@ test "a history says who took each step, when, and what it was" with scenarios {
       at = history.text_at("history.{i}.at")
       expect at.starts_with("2027-03-0{i + 1}T09:00:")
       expect history.json_at("history.{i}") == entry.replace("…", at)
+    }
+  })
+}
+
+test "a history has the grounds of an appeal, and the reason for each ending" with scenarios {
+  is_denied = each(false, true)
+  with_server(() => {
+    (office, sam) = (open_office(), add_person("sam", "supervisor"))
+    case = office.new_case()
+    expect appeal(office.olga, case).status() == 201
+    expect (if is_denied { deny(office.sue, case) } else { retract(office.olga, case) }).status()
+      == 201
+    expect withdraw(sam, case).status() == 201
+
+    history = office.olga.get("{case}/history")
+    expected = [
+      `{"event":"cited","at":"…","by":"ian","deadline":"2027-03-31"}`,
+      `{"event":"appealed","at":"…","by":"olga","grounds":"That isn't my building."}`,
+      if is_denied {
+        `{"event":"appeal_denied","at":"…","by":"sue","reason":"The deed is in your name."}`
+      } else {
+        `{"event":"appeal_retracted","at":"…","by":"olga","reason":"It's mine after all."}`
+      },
+      `{"event":"withdrawn","at":"…","by":"sam","reason":"It was the wrong building."}`,
+    ]
+
+    expect history.int_at("history.size") == expected.size
+    for i, entry in expected {
+      expect history.json_at("history.{i}") == entry.replace("…", history.text_at("history.{i}.at"))
     }
   })
 }
@@ -982,10 +1095,13 @@ test "no text may be blank or over its limit" with scenarios {
       })
     }
 
-    mistaken = office.new_case()
+    (mistaken, upheld) = (office.new_case(), office.new_case())
     for (client, path, field) in [
       (office.olga, "{mistaken}/appeal", "grounds"),
+      (office.olga, "{mistaken}/appeal/retraction", "reason"),
       (office.sue, "{mistaken}/withdrawal", "reason"),
+      (office.olga, "{upheld}/appeal", "grounds"),
+      (office.sue, "{upheld}/appeal/denial", "reason"),
     ] {
       expect_text_limit(10_000, text => {
         client.post(path, json.object().put(field, text).finish())
@@ -1200,6 +1316,34 @@ test "whatever fails, an acknowledged extension is kept and a retry doesn't gran
   })
 }
 
+test "whatever fails, an acknowledged appeal or withdrawal is kept, and a retry gets its answer"
+    with scenarios {
+  set_time_limit(120s)
+  with_server(() => {
+    office = open_office()
+    case = office.new_case()
+    (olga, sue) = (
+      office.olga.with_header("idempotency-key", "a"),
+      office.sue.with_header("idempotency-key", "w"),
+    )
+    (appealed, withdrawn) = simulate(() => (appeal(olga, case), withdraw(sue, case)))
+
+    saved = events_of(office.olga, case)
+    if appealed.end is :status(201) { expect saved.has("appealed") }
+    if withdrawn.end is :status(201) { expect saved.has("withdrawn") }
+
+    expect withdraw(sue, case).status() == 201
+    if saved.has("appealed") {
+      expect appeal(olga, case).status() == 201
+      expect events_of(office.olga, case) == ["cited", "appealed", "withdrawn"]
+      expect office.olga.get(case).text_at("appeal") == "granted"
+    } else {
+      expect_error(appeal(olga, case), 409, "already_withdrawn")
+      expect events_of(office.olga, case) == ["cited", "withdrawn"]
+    }
+  })
+}
+
 test "extensions, certificates and revocations outlast a power failure" with scenarios {
   with_server(() => {
     office = open_office()
@@ -1257,10 +1401,13 @@ fn set_up_owner(name: Str) -> Customer {
   expect upload(owner, certified).status() == 201
   expect reject(supervisor, certified).status() == 201
   expect upload(owner, certified).status() == 201
+  expect appeal(owner, certified).status() == 201
+  expect deny(supervisor, certified).status() == 201
   expect verify(inspector, certified, 2).status() == 201
   expect owner.get("{certified}/certificate").status() == 200
   expect upload(owner, waiting).status() == 201
   for case in [waiting, withdrawn] { expect appeal(owner, case).status() == 201 }
+  expect retract(owner, withdrawn).status() == 201
   expect withdraw(supervisor, withdrawn).status() == 201
   Customer {
     people: [owner],
@@ -1271,6 +1418,7 @@ fn set_up_owner(name: Str) -> Customer {
       "POST /cases",
       "/cases/:id/extensions",
       "/cases/:id/repairs/:repair/*",
+      "/cases/:id/appeal/denial",
       "/cases/:id/withdrawal",
     ],
   }
@@ -1311,7 +1459,10 @@ test "another owner can't tell how far Olga's case has come" with scenarios {
   status = each("open", "awaiting_reinspection", "certified", "appealed", "withdrawn")
   two_worlds.run(with_server, worlds => {
     (office, sam) = (open_office(), add_person("sam", "supervisor"))
-    expect extend(office.sue, "/cases/{cite(office.ian, "otto").text_at("id")}", 1).status() == 201
+    ottos = "/cases/{cite(office.ian, "otto").text_at("id")}"
+    expect extend(office.sue, ottos, 1).status() == 201
+    expect appeal(office.otto, ottos).status() == 201
+    expect retract(office.otto, ottos).status() == 201
     _ = worlds.secretly(owner: office.olga, outsiders: [office.otto, anonymous()], () => {
       cited = cite(office.ian, "olga")
       case = "/cases/{cited.text_at("id")}"

@@ -202,13 +202,14 @@ pub State is saved_state.Stored {
     proved require kept_appealing
 
     kept_appeals = tx.keeps_rule(
-      "an appeal is pending until a supervisor who didn't cite the case decides it",
+      "an appeal ends only by its owner's retraction or an independent supervisor's decision",
       cases.all_changes(before.cases, (_, was, now) => {
         original = unlocked(was else return true)
         original.appeal is not :pending or match unlocked(now else return false).appeal {
           :not_filed => false
           :pending => true
-          :granted => is_supervisor and tx.user_id != original.citation.cited_by
+          :retracted => tx.user_id == original.citation.owner_id
+          :denied | :granted => is_supervisor and tx.user_id != original.citation.cited_by
         }
       }),
     )

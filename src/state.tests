@@ -270,6 +270,16 @@ fn appealed(take case: Case) -> Case {
   case
 }
 
+fn retracted(take case: Case) -> Case {
+  case.retract_appeal()
+  case
+}
+
+fn denied(take case: Case) -> Case {
+  case.deny_appeal("sam")
+  case
+}
+
 fn cited_on(date: Date) -> Case { Case(Citation { ..citation, cited_on: date }) }
 
 test "only its owner appeals a case, once and in time" {
@@ -280,10 +290,16 @@ test "only its owner appeals a case, once and in time" {
   expect broken_by_case("sue", case, appealed(case)) == rule
   expect broken_by_case("ian", none, appealed(Case(citation))) == rule
   expect broken_by_case("sue", case, withdrawn_by("sue", appealed(case))) == rule
+
+  pending = appealed(case)
+  for ended in [retracted(pending), denied(pending)] {
+    for revived in [case, pending] { expect broken_by_case("olga", ended, revived) == rule }
+    expect broken_by_case("sue", ended, withdrawn_by("sue", pending)) == rule
+  }
 }
 
-test "an appeal is pending until a supervisor who didn't cite the case decides it" {
-  rule = "an appeal is pending until a supervisor who didn't cite the case decides it"
+test "an appeal ends only by its owner's retraction or an independent supervisor's decision" {
+  rule = "an appeal ends only by its owner's retraction or an independent supervisor's decision"
   case = Case(citation)
   for person in ["olga", "ian", "sue"] {
     expect broken_by_case(person, appealed(case), case) == rule
@@ -291,6 +307,15 @@ test "an appeal is pending until a supervisor who didn't cite the case decides i
 
   expect broken_by_case("sue", appealed(repaired(case)), verified_by("sue", repaired(case))) == rule
   expect broken_by_case("sue", appealed(case), withdrawn_by("sue", case)) == rule
+
+  pending = appealed(cited_by_sue())
+  for other in ["ian", "sam"] {
+    expect broken_by_case(other, pending, retracted(pending)) == rule
+  }
+
+  for other in ["olga", "ian", "sue"] {
+    expect broken_by_case(other, pending, denied(pending)) == rule
+  }
 }
 
 const agreement = "a new history entry comes next, and says what happened to its case"
@@ -302,7 +327,12 @@ fn after_rejection(take case: Case) -> Case {
 
 // Each kind of event, with the right numbers for the steps below and with wrong ones.
 fn events() -> List<Event> {
-  var all: List<Event> = [:appealed("Not mine."), :withdrawn("A mistake.")]
+  var all: List<Event> = [
+    :appealed("Not mine."),
+    :appeal_retracted("It's mine."),
+    :appeal_denied("It's yours."),
+    :withdrawn("A mistake."),
+  ]
   for deadline in [day(30), day(31), day(32), day(50)] {
     all.push(:cited(deadline))
     for days in 0..=2 { all.push(:extended(days, "Rain.", deadline)) }
@@ -343,6 +373,8 @@ test "a step can only be recorded as what it was" {
     expect_only_record("sue", case, withdrawn_by("sue", case), :withdrawn("A mistake."))
     pending = appealed(case)
     expect_only_record("olga", case, pending, :appealed("Not mine."))
+    expect_only_record("olga", pending, retracted(pending), :appeal_retracted("It's mine."))
+    expect_only_record("sue", pending, denied(pending), :appeal_denied("It's yours."))
     expect_only_record("sue", pending, withdrawn_by("sue", pending), :withdrawn("A mistake."))
   }
 }
@@ -357,6 +389,9 @@ test "an entry can't stand for no step, for two, or for one that's undone" {
   expect_only_record("ian", after_rejection(waiting), waiting, none)
   expect_only_record("olga", case, case, none)
   expect_only_record("olga", case, appealed(waiting), none)
+  expect_only_record("olga", appealed(case), retracted(appealed(waiting)), none)
+  expect_only_record("sue", appealed(waiting), verified_by("sue", denied(appealed(waiting))), none)
+  expect_only_record("sue", appealed(case), withdrawn_by("sue", denied(appealed(case))), none)
   expect_only_record("olga", case, repaired(after_rejection(waiting)), none)
   expect_only_record("olga", repaired(after_rejection(waiting)), waiting, none)
 }

@@ -19,6 +19,8 @@ pub fn add_routes(edit router: http.Router<Text>) {
   router.write("POST /cases/:id/repairs/:repair/rejection", reject)
   router.write("POST /cases/:id/repairs/:repair/verification", verify)
   router.write("POST /cases/:id/appeal", file_appeal)
+  router.write("POST /cases/:id/appeal/retraction", retract_appeal)
+  router.write("POST /cases/:id/appeal/denial", deny_appeal)
   router.write("POST /cases/:id/withdrawal", withdraw)
 }
 
@@ -124,6 +126,41 @@ fn file_appeal(caller: SignedIn<Text>, request: Request, id: Str, new: NewAppeal
 
 data Explanation is Json { reason: Statement }
 
+fn retract_appeal(
+  caller: SignedIn<Text>,
+  request: Request,
+  id: Str,
+  given: Explanation,
+) -> Response {
+  database.write(request, caller, (state, tx) => {
+    claim before State.save_case(_, _, saved_id, _, event) {
+      saved_id == id and event == :appeal_retracted(given.reason)
+    }
+
+    claim if succeeds { State.save_case returned _ }
+
+    var case = access.case_to_change(state, tx, id, :appeal)
+    case.retract_appeal() catch refusal { fail explained(refusal) }
+    state.save_case(edit tx, id, case, :appeal_retracted(given.reason))
+    http.json_of(201, views.of_case(id, case, calendar.date_at(tx.now)))
+  })
+}
+
+fn deny_appeal(caller: SignedIn<Text>, request: Request, id: Str, given: Explanation) -> Response {
+  database.write(request, caller, (state, tx) => {
+    claim before State.save_case(_, _, saved_id, _, event) {
+      saved_id == id and event == :appeal_denied(given.reason)
+    }
+
+    claim if succeeds { State.save_case returned _ }
+
+    var case = access.case_to_change(state, tx, id, :deny_appeal)
+    case.deny_appeal(tx.user_id) catch refusal { fail explained(refusal) }
+    state.save_case(edit tx, id, case, :appeal_denied(given.reason))
+    http.json_of(201, views.of_case(id, case, calendar.date_at(tx.now)))
+  })
+}
+
 fn withdraw(caller: SignedIn<Text>, request: Request, id: Str, given: Explanation) -> Response {
   database.write(request, caller, (state, tx) => {
     claim before State.save_case(_, _, saved_id, _, event) {
@@ -149,8 +186,12 @@ fn explained(refusal: Refusal) -> error.Error {
     :already_appealed => error.conflict("a case has only one appeal", code: "already_appealed")
     :appeal_too_late => error.conflict("the last day to appeal has passed", code: "appeal_too_late")
     :appeal_pending => error.conflict("an appeal awaits an answer", code: "appeal_pending")
+    :appeal_not_pending => error.conflict("no appeal is pending", code: "appeal_not_pending")
     :not_independent_to_verify =>
       not_independent("you extended this case, so someone else must verify")
+    :not_independent_to_deny => {
+      not_independent("you cited this case, so another supervisor must decide its appeal")
+    }
     :not_independent_to_withdraw =>
       not_independent("you cited or extended this case, so another supervisor must withdraw it")
     :already_certified => error.conflict("the case is closed", code: "already_certified")

@@ -117,6 +117,8 @@ pub fn of_entry(entry: Entry) -> EntryView {
       result.event == "repair_verified" and result.repair == repair and result.findings == findings
     :withdrawn(reason) => result.event == "withdrawn" and result.reason == reason
     :appealed(grounds) => result.event == "appealed" and result.grounds == grounds
+    :appeal_retracted(reason) => result.event == "appeal_retracted" and result.reason == reason
+    :appeal_denied(reason) => result.event == "appeal_denied" and result.reason == reason
   }
 
   // Nothing is shown that this kind of event doesn't have.
@@ -125,7 +127,9 @@ pub fn of_entry(entry: Entry) -> EntryView {
   spec is_verdict = entry.event is :repair_rejected(_, _) | :repair_verified(_, _)
   claim is_extension or result.days is none
   claim is_extension or entry.event is :cited(_) or result.deadline is none
-  claim is_extension or entry.event is :withdrawn(_) or result.reason is none
+  claim is_extension
+    or entry.event is :withdrawn(_) | :appeal_retracted(_) | :appeal_denied(_)
+    or result.reason is none
   claim is_upload or is_verdict or result.repair is none
   claim is_upload or result.account is none
   claim is_verdict or result.findings is none
@@ -165,6 +169,8 @@ pub fn of_entry(entry: Entry) -> EntryView {
     }
     :withdrawn(reason) => EntryView { event: "withdrawn", at, by, reason }
     :appealed(grounds) => EntryView { event: "appealed", at, by, grounds }
+    :appeal_retracted(reason) => EntryView { event: "appeal_retracted", at, by, reason }
+    :appeal_denied(reason) => EntryView { event: "appeal_denied", at, by, reason }
   }
 }
 

@@ -27,7 +27,7 @@ pub type Status = open | awaiting_reinspection | certified | withdrawn
 pub data Certificate { verified_by: Text, issued_on: Date }
 
 // A case has one appeal at most, so it never returns to `not_filed`.
-pub type Appeal = not_filed | pending | granted
+pub type Appeal = not_filed | pending | retracted | denied | granted
 pub Appeal is Json { not_filed as "none" }
 
 // `deadline` is the last day on which the case isn't overdue. Repairs are numbered from 1, so
@@ -67,7 +67,9 @@ pub type Refusal =
   | already_appealed
   | appeal_too_late
   | appeal_pending
+  | appeal_not_pending
   | not_independent_to_verify
+  | not_independent_to_deny
   | not_independent_to_withdraw
   | already_certified
   | already_withdrawn
@@ -140,7 +142,7 @@ pub fn Case.reject(edit self, repair: Int) {
   claim succeeds == (old @status is :awaiting_reinspection and repair == @repair_count)
   claim identical(self, Case { ..old self, status: if succeeds { :open } else { old @status } })
 
-  @check_pending(repair)
+  @check_repair_pending(repair)
   @status = :open
 }
 
@@ -158,7 +160,7 @@ pub fn Case.verify(edit self, repair: Int, verified_by: Str, today: Date) {
   claim identical(self, Case { ..old self, status: @status, certificate: @certificate })
   claim if fails { identical(self, old self) }
 
-  @check_pending(repair)
+  @check_repair_pending(repair)
   if @was_extended_by(verified_by) { fail Refusal.not_independent_to_verify }
 
   if @appeal is :pending { fail Refusal.appeal_pending }
@@ -177,6 +179,27 @@ pub fn Case.file_appeal(edit self, today: Date) {
   if @appeal is not :not_filed { fail Refusal.already_appealed }
   if today > @appeal_by() { fail Refusal.appeal_too_late }
   @appeal = :pending
+}
+
+pub fn Case.retract_appeal(edit self) {
+  claim succeeds == (old @appeal is :pending)
+  claim identical(self, Case {
+    ..old self,
+    appeal: if succeeds { :retracted } else { old @appeal },
+  })
+
+  @check_appeal_pending()
+  @appeal = :retracted
+}
+
+// Unlike a withdrawal, this is open to someone who extended the case.
+pub fn Case.deny_appeal(edit self, denied_by: Str) {
+  claim succeeds == (old @appeal is :pending and denied_by != @citation.cited_by)
+  claim identical(self, Case { ..old self, appeal: if succeeds { :denied } else { old @appeal } })
+
+  @check_appeal_pending()
+  if denied_by == @citation.cited_by { fail Refusal.not_independent_to_deny }
+  @appeal = :denied
 }
 
 // Closes the case without a certificate, which is the only way that an appeal is granted. A repair
@@ -217,9 +240,14 @@ fn Case.check_not_closed(self) {
 }
 
 // A verdict names its repair, so that one that arrives late can't land on a newer repair.
-fn Case.check_pending(self, repair: Int) {
+fn Case.check_repair_pending(self, repair: Int) {
   @check_not_closed()
   if @status is :open or repair != @repair_count { fail Refusal.repair_not_pending }
+}
+
+fn Case.check_appeal_pending(self) {
+  @check_not_closed()
+  if @appeal is not :pending { fail Refusal.appeal_not_pending }
 }
 
 pub fn days_after(date: Date, days: Int) -> Date {
