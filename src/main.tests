@@ -81,10 +81,12 @@ test "a severity's days are from none to ten years" with scenarios {
   })
 }
 
-fn set_appeal_days(appeal_days: Int) -> Reply {
-  row = json.object().put("correction_days", 30).put("extension_cap_days", 20)
+fn set_hazardous(correction_days: Int, cap: Int, appeal_days: Int) -> Reply {
+  row = json.object().put("correction_days", correction_days).put("extension_cap_days", cap)
   administrator().put("/severities/hazardous", row.put("appeal_days", appeal_days).finish())
 }
+
+fn set_appeal_days(days: Int) -> Reply { set_hazardous(30, 20, days) }
 
 test "a severity's appeal days are from none to ten years, and 30 if they're left out"
     with scenarios {
@@ -1488,9 +1490,9 @@ test "another owner can't tell how far Olga's case has come" with scenarios {
 // It's written from SPEC.md and NOTES.md, and uses none of the server's code, so that one mistake
 // can't be in both. It keeps only each case's history, and works everything else out from that.
 
-type Who = ian | ivy | sue | olga | otto
+type Who = ian | ivy | sue | sam | olga | otto
 
-fn Who.is_staff(self) -> Bool { self is :ian | :ivy | :sue }
+fn Who.is_staff(self) -> Bool { self is not :olga | :otto }
 
 data Step is json.Json {
   event: Text,
@@ -1506,6 +1508,7 @@ data ModelCase {
   cited_on: Date,
   correction_days: Int,
   cap: Int,
+  appeal_days: Int,
   steps: List<Step> = [],
   issued_on: Date? = none,
 }
@@ -1520,6 +1523,7 @@ fn ModelCase.deadline(self) -> Date { days_after(@cited_on, @correction_days + @
 
 fn ModelCase.status(self) -> Str {
   if @count("repair_verified") > 0 { return "certified" }
+  if @count("withdrawn") > 0 { return "withdrawn" }
   if @count("repair_uploaded") > @count("repair_rejected") {
     "awaiting_reinspection"
   } else {
@@ -1527,22 +1531,56 @@ fn ModelCase.status(self) -> Str {
   }
 }
 
-type Request = extend(days: Int) | upload | reject(repair: Int) | verify(repair: Int)
+fn ModelCase.appeal(self) -> Str {
+  if @count("appealed") == 0 { return "none" }
+  if @count("appeal_retracted") > 0 { return "retracted" }
+  if @count("appeal_denied") > 0 { return "denied" }
+  if @count("withdrawn") > 0 { "granted" } else { "pending" }
+}
+
+fn ModelCase.has_step_by(self, who: Who, event: Str) -> Bool {
+  @steps.any(step => step.event == event and step.by == who.name)
+}
+
+type Request =
+  | extend(days: Int)
+  | upload
+  | reject(repair: Int)
+  | verify(repair: Int)
+  | appeal
+  | retract
+  | deny
+  | withdraw
+
+fn Request.is_for(self, role: Str) -> Bool {
+  match self {
+    :extend(_) | :reject(_) | :verify(_) => role != "owner"
+    :upload | :appeal | :retract => role == "owner"
+    :deny | :withdraw => role == "supervisor"
+  }
+}
 
 // Returns the error that the request should get, or none if it should be accepted.
-fn ModelCase.refusal(self, who: Who, request: Request) -> Str? {
-  if who.is_staff() == (request is :upload) { return "not_allowed" }
+fn ModelCase.refusal(self, who: Who, role: Str, request: Request, today: Date) -> Str? {
+  if not request.is_for(role) { return "not_allowed" }
   if not who.is_staff() and who != @owner { return "not_found" }
   if @status() == "certified" { return "already_certified" }
+  if @status() == "withdrawn" { return "already_withdrawn" }
 
   is_waiting = @status() == "awaiting_reinspection"
-  has_extended = @steps.any(step => step.event == "extended" and step.by == who.name)
+  (has_cited, has_extended) = (@has_step_by(who, "cited"), @has_step_by(who, "extended"))
   match request {
     :extend(days) if @extra_days() + days > @cap => "past_cap"
     :upload if is_waiting => "repair_pending"
     :reject(repair) | :verify(repair) if not is_waiting or repair != @count("repair_uploaded") =>
       "repair_not_pending"
     :verify(_) if has_extended => "not_independent"
+    :verify(_) if @appeal() == "pending" => "appeal_pending"
+    :appeal if @appeal() != "none" => "already_appealed"
+    :appeal if today > days_after(@cited_on, @appeal_days) => "appeal_too_late"
+    :retract | :deny if @appeal() != "pending" => "appeal_not_pending"
+    :deny if has_cited => "not_independent"
+    :withdraw if has_cited or has_extended => "not_independent"
     else => none
   }
 }
@@ -1554,6 +1592,10 @@ fn ModelCase.record(edit self, who: Who, request: Request, today: Date) {
     :upload => Step { event: "repair_uploaded", by, repair: @count("repair_uploaded") + 1 }
     :reject(repair) => Step { event: "repair_rejected", by, repair }
     :verify(repair) => Step { event: "repair_verified", by, repair }
+    :appeal => Step { event: "appealed", by }
+    :retract => Step { event: "appeal_retracted", by }
+    :deny => Step { event: "appeal_denied", by }
+    :withdraw => Step { event: "withdrawn", by }
   })
 
   if request is :verify(_) { @issued_on = today }
@@ -1570,10 +1612,12 @@ data Standing is json.Json {
   days_overdue: Int,
   status: Text,
   repair_count: Int,
+  appeal: Text,
+  appeal_by: Date,
 }
 
 fn ModelCase.standing(self, today: Date) -> Standing {
-  days_overdue = if @status() == "certified" {
+  days_overdue = if @status() is "certified" | "withdrawn" {
     0
   } else {
     max(time.days_between(@deadline(), today), 0)
@@ -1589,34 +1633,56 @@ fn ModelCase.standing(self, today: Date) -> Standing {
     days_overdue,
     status: @status(),
     repair_count: @count("repair_uploaded"),
+    appeal: @appeal(),
+    appeal_by: days_after(@cited_on, @appeal_days),
   }
 }
 
-// `clients` is in the order of Who, and `cases` in the order that they were cited.
+fn Standing.is_in(self, show: Str) -> Bool {
+  match show {
+    "all" => true
+    "overdue" => @is_overdue
+    "appealed" => @appeal == "pending"
+    else => @status == show
+  }
+}
+
+// `clients` and `roles` are in the order of Who, and `cases` in the order that they were cited.
 data Model {
   clients: List<TestClient>,
+  roles: List<Text>,
   utc_offset: Duration,
   correction_days: Int = 1,
   cap: Int = 3,
+  appeal_days: Int = 30,
   cases: List<ModelCase> = [],
 }
 
 fn Model.new(utc_offset: Duration) -> Model {
-  roles = ["inspector", "inspector", "supervisor", "owner", "owner"]
-  Model { clients: Who.all.map(who => add_person(who.name, roles[Int(who)])), utc_offset }
+  roles: List<Text> = ["inspector", "inspector", "supervisor", "supervisor", "owner", "owner"]
+  Model { clients: Who.all.map(who => add_person(who.name, roles[Int(who)])), roles, utc_offset }
 }
 
 fn Model.today(self) -> Date { time.date(Clock.now() + @utc_offset) }
 
-fn Model.set_terms(edit self, correction_days: Int, cap: Int) {
-  expect administrator().put("/severities/hazardous", terms(correction_days, cap)).status() == 200
+fn Model.set_terms(edit self, correction_days: Int, cap: Int, appeal_days: Int) {
+  expect set_hazardous(correction_days, cap, appeal_days).status() == 200
   @correction_days = correction_days
   @cap = cap
+  @appeal_days = appeal_days
+}
+
+// Makes an inspector a supervisor, or a supervisor an inspector.
+fn Model.switch_role(edit self, who: Who) {
+  role = if @roles[Int(who)] == "inspector" { "supervisor" } else { "inspector" }
+  body = json.object().put("role", role).finish()
+  expect administrator().put("/people/{who.name}/role", body).status() == 200
+  @roles[Int(who)] = role
 }
 
 fn Model.add_case(edit self, who: Who, owner: Who) {
   reply = cite(@clients[Int(who)], owner.name)
-  status = if who is not :ian | :ivy { 403 } else if owner.is_staff() { 400 } else { 201 }
+  status = if @roles[Int(who)] != "inspector" { 403 } else if owner.is_staff() { 400 } else { 201 }
   expect reply.status() == status
   if status != 201 { return }
 
@@ -1626,6 +1692,7 @@ fn Model.add_case(edit self, who: Who, owner: Who) {
     cited_on: @today(),
     correction_days: @correction_days,
     cap: @cap,
+    appeal_days: @appeal_days,
   }
 
   case.steps.push(Step { event: "cited", by: who.name, deadline: case.deadline() })
@@ -1640,9 +1707,13 @@ fn Model.send(edit self, who: Who, at: Int, request: Request) {
     :upload => upload(client, path)
     :reject(repair) => reject(client, path, repair)
     :verify(repair) => verify(client, path, repair)
+    :appeal => appeal(client, path)
+    :retract => retract(client, path)
+    :deny => deny(client, path)
+    :withdraw => withdraw(client, path)
   }
 
-  if @cases[at].refusal(who, request) is some(refusal) {
+  if @cases[at].refusal(who, @roles[Int(who)], request, today) is some(refusal) {
     expect reply.text_at("error") == refusal
   } else {
     @cases[at].record(who, request, today)
@@ -1656,7 +1727,7 @@ fn Model.list(self, who: Who, show: Str) -> List<Standing> {
   @cases
     .filter(case => who.is_staff() or case.owner == who)
     .map(case => case.standing(@today()))
-    .filter(case => show == "all" or show == case.status or (show == "overdue" and case.is_overdue))
+    .filter(case => case.is_in(show))
     .sorted_by(case => case.deadline)
 }
 
@@ -1665,7 +1736,7 @@ data Steps is json.Json { history: List<Step> }
 // Expects each list, case, history and certificate that `who` asks for to be as the model has it.
 fn Model.compare(self, who: Who) {
   (client, today) = (@clients[Int(who)], @today())
-  for show in ["all", "open", "awaiting_reinspection", "certified", "overdue"] {
+  for show in list_names {
     expect listed(client, show) == @list(who, show).map(case => "/cases/{case.id}")
   }
 
@@ -1687,20 +1758,26 @@ fn Model.compare(self, who: Who) {
 // Picks a step that's usually allowed, since most that are picked blindly would be refused.
 fn Model.act(edit self, edit rng: random.Rng) {
   at = rng.below(@cases.size)
-  anyone = Who.all[rng.below(5)]
+  anyone = Who.all[rng.below(6)]
   is_blind = rng.below(6) == 0
-  staff = if is_blind { anyone } else { Who.all[rng.below(3)] }
+  staff = if is_blind { anyone } else { Who.all[rng.below(4)] }
+  supervisor = if is_blind { anyone } else { Who.all[1 + rng.below(3)] }
   owner = if is_blind { anyone } else { @cases[at].owner }
   repair = if is_blind { rng.below(3) } else { @cases[at].count("repair_uploaded") }
-  match rng.below(20) {
+  match rng.below(29) {
     0..=1 =>
-      @add_case(staff, if is_blind { Who.all[rng.below(5)] } else { Who.all[3 + rng.below(2)] })
+      @add_case(staff, if is_blind { Who.all[rng.below(6)] } else { Who.all[4 + rng.below(2)] })
     2..=5 => @send(staff, at, :extend(1 + rng.below(2)))
     6..=10 => @send(owner, at, :upload)
     11..=12 => @send(staff, at, :reject(repair))
     13..=14 => @send(staff, at, :verify(repair))
-    15 => @set_terms(rng.below(3), rng.below(5))
+    15 => @set_terms(rng.below(3), rng.below(5), rng.below(3))
     16..=18 => wait(hour * (1 + rng.below(30)))
+    19..=22 => @send(owner, at, :appeal)
+    23 => @send(owner, at, :retract)
+    24..=25 => @send(supervisor, at, :deny)
+    26 => @send(supervisor, at, :withdraw)
+    27 => @switch_role(:ivy)
     else => {
       power_loss()
       start([])
@@ -1714,12 +1791,13 @@ test "the server agrees with a plain model of the office" (seed: u64) with scena
   (zone, utc_offset) = [("Pacific/Honolulu", -10h), ("Asia/Tokyo", 9h)][rng.below(2)]
   with_server_in(zone, () => {
     var model = Model(utc_offset)
-    model.set_terms(1, 3)
+    model.set_terms(1, 3, 1)
     model.add_case(:ian, :olga)
     model.add_case(:ivy, :otto)
+    if rng.below(2) == 0 { model.switch_role(:ivy) }
     for _ in 0..6 {
-      for _ in 0..6 { model.act(edit rng) }
-      model.compare(Who.all[rng.below(5)])
+      for _ in 0..9 { model.act(edit rng) }
+      model.compare(Who.all[rng.below(6)])
     }
 
     for who in [Who.sue, :olga, :otto] { model.compare(who) }
@@ -1767,13 +1845,15 @@ test "whatever happens between its pages, a list has each case once and in order
   with_server(() => {
     var model = Model(0s)
     for _ in 0..8 {
-      model.set_terms(rng.below(4), 30)
+      model.set_terms(rng.below(4), 30, 30)
       model.add_case(:ian, if rng.below(4) == 0 { :otto } else { :olga })
     }
 
     wait(day * rng.below(12))
-    for _ in 0..8 { model.act(edit rng) }
-    for show in ["overdue", "open", "awaiting_reinspection", "certified", "all"] {
+    for _ in 0..12 { model.act(edit rng) }
+    for _ in 0..3 { model.send(:olga, rng.below(8), :appeal) }
+    for _ in 0..2 { model.send(:sam, rng.below(8), :withdraw) }
+    for show in list_names {
       model.page_while_busy(edit rng, if rng.below(2) == 0 { :sue } else { :olga }, show)
     }
   })
