@@ -1299,6 +1299,121 @@ test "a new time zone dates what comes after it, and nothing that's on record" w
   })
 }
 
+// ## A month of appeals
+//
+// These are the office's own examples, which follow one another on one server.
+
+fn wait_until(moment: Str) {
+  wait((time.parse(moment) else panic("that's a time")) - Clock.now())
+}
+
+// Expects a step to be accepted, and to leave its case like this.
+fn expect_step(reply: Reply, status: Str, appeal_status: Str, deadline: Str = "2027-02-05") {
+  expect reply.status() == 201 and reply.text_at("status") == status
+  expect reply.text_at("appeal") == appeal_status and reply.text_at("deadline") == deadline
+}
+
+fn Office.win_appeal(self, ivy: TestClient, sam: TestClient, case: Str) {
+  expect @olga.post("{case}/appeal", `{"grounds":" "}`).status() == 400
+  expect appeal(@otto, case).status() == 404
+  expect_error(appeal(@ian, case), 403, "not_allowed")
+  expect_step(appeal(@olga, case), "open", "pending")
+  for client in [@olga, @sue] {
+    expect lists_with(client, case) == ["all", "appealed", "open"]
+  }
+
+  for show in list_names { expect listed(@otto, show).is_empty() }
+  expect_error(appeal(@olga, case), 409, "already_appealed")
+
+  extended = extend(@sue, case, 5)
+  expect_step(extended, "open", "pending", "2027-02-10")
+  expect extended.text_at("appeal_by") == "2027-01-16"
+  expect_error(withdraw(@sue, case), 403, "not_independent")
+  expect_error(withdraw(ivy, case), 403, "not_allowed")
+  expect_step(withdraw(sam, case), "withdrawn", "granted", "2027-02-10")
+  expect events_of(@olga, case) == ["cited", "appealed", "extended", "withdrawn"]
+  expect lists_with(@sue, case) == ["all", "withdrawn"]
+  expect @olga.get("{case}/certificate").status() == 404
+  for reply in [
+    extend(@sue, case, 1),
+    upload(@olga, case),
+    retract(@olga, case),
+    withdraw(@sue, case),
+  ] {
+    expect_error(reply, 409, "already_withdrawn")
+  }
+}
+
+fn Office.lose_appeal(self, sam: TestClient, case: Str) {
+  expect_step(appeal(@olga, case), "open", "pending")
+  expect upload(@olga, case).status() == 201
+  expect extend(@sue, case, 5).status() == 201
+  expect_error(verify(@ian, case), 409, "appeal_pending")
+  expect_step(deny(@sue, case), "awaiting_reinspection", "denied", "2027-02-10")
+  expect_error(deny(@sue, case), 409, "appeal_not_pending")
+  expect_error(appeal(@olga, case), 409, "already_appealed")
+  expect_step(verify(@ian, case), "certified", "denied", "2027-02-10")
+  expect_error(withdraw(sam, case), 409, "already_certified")
+}
+
+fn Office.give_up_appeal(self, sam: TestClient, case: Str) {
+  expect_step(appeal(@olga, case), "open", "pending")
+  promote("ian")
+  expect_error(deny(@ian, case), 403, "not_independent")
+  expect_error(withdraw(@ian, case), 403, "not_independent")
+  expect_step(retract(@olga, case), "open", "retracted")
+  expect_error(deny(sam, case), 409, "appeal_not_pending")
+  expect_step(withdraw(sam, case), "withdrawn", "retracted")
+}
+
+test "appeals are won, lost, given up, made too late and decided late" with scenarios {
+  with_stopped_server(() => {
+    start(["TIME_ZONE=UTC"])
+    (office, ivy, sam) =
+      (open_office(), add_person("ivy", "inspector"), add_person("sam", "supervisor"))
+    expect set_appeal_days(10).status() == 200
+    [a, b, c, d, e] = List.filled_by(5, _ => {
+      cited = cite(office.ian, "olga")
+      expect_step(cited, "open", "none")
+      expect cited.text_at("appeal_by") == "2027-01-16"
+      "/cases/{cited.text_at("id")}"
+    }) else panic("there are five")
+
+    office.win_appeal(ivy, sam, a)
+    office.lose_appeal(sam, b)
+    office.give_up_appeal(sam, c)
+
+    // A new table is for new cases.
+    for days in [-1, 3_651] { expect set_appeal_days(days).status() == 400 }
+    expect administrator().put("/severities/hazardous", terms(30, 20)).int_at("appeal_days") == 30
+    expect set_appeal_days(0).int_at("appeal_days") == 0
+    f = "/cases/{cite(ivy, "otto").text_at("id")}"
+    expect [d, e, f].map(case => office.sue.get(case).text_at("appeal_by"))
+      == ["2027-01-16", "2027-01-16", "2027-01-06"]
+
+    wait_until("2027-01-16T23:59:00Z")
+    expect_step(appeal(office.olga, d), "open", "pending")
+    wait_until("2027-01-17T00:00:00Z")
+    expect_error(appeal(office.olga, e), 409, "appeal_too_late")
+    expect events_of(office.olga, e) == ["cited"]
+
+    wait_until("2027-02-07T12:00:00Z")
+    expect upload(office.olga, d).int_at("days_overdue") == 2
+    expect lists_with(office.sue, d) == ["all", "appealed", "awaiting_reinspection", "overdue"]
+    withdrawn = withdraw(sam, d)
+    expect_step(withdrawn, "withdrawn", "granted")
+    expect withdrawn.json_at("is_overdue") == "false" and withdrawn.int_at("days_overdue") == 0
+    expect_error(verify(ivy, d), 409, "already_withdrawn")
+    expect_error(reject(ivy, d), 409, "already_withdrawn")
+
+    power_loss()
+    start(["TIME_ZONE=UTC"])
+    expect listed(office.sue, "withdrawn") == [c, d, a]
+    expect listed(office.sue, "overdue") == [e, f]
+    expect listed(office.sue, "appealed").is_empty()
+  })
+}
+
 // ## Failures
 
 test "whatever fails, an acknowledged extension is kept and a retry doesn't grant it twice"
