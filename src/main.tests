@@ -1414,6 +1414,64 @@ test "appeals are won, lost, given up, made too late and decided late" with scen
   })
 }
 
+// ## Older data
+
+// The last release without appeals saved these files on 2027-01-06, and they're unchanged but for
+// the zeros that padded state.1. They have two cases of Olga's: one open, and one certified.
+const files_before_appeals = embed "../test/before_appeals/"
+
+// What that release showed of each case, and of its history.
+const shown_before_appeals = [
+  (
+    `{"id":"0664635a4e9fd0730d9d487a9d0f08cf","owner_id":"olga","address":"1 olga Street","description":"The fire escape is loose.","severity":"hazardous","cited_by":"ian","cited_on":"2027-01-06","correction_days":30,"extensions":[],"extension_days_left":20,"deadline":"2027-02-05","latest_deadline":"2027-02-25","is_overdue":false,"days_overdue":0,"status":"open","repair_count":0}`,
+    `{"history":[{"event":"cited","at":"2027-01-06T09:28:59.906Z","by":"ian","deadline":"2027-02-05"}],"next":null}`,
+  ),
+  (
+    `{"id":"0664635a4ea3b8f4eca278c78a953792","owner_id":"olga","address":"1 olga Street","description":"The fire escape is loose.","severity":"hazardous","cited_by":"ian","cited_on":"2027-01-06","correction_days":30,"extensions":[{"granted_by":"sue","days":5}],"extension_days_left":15,"deadline":"2027-02-10","latest_deadline":"2027-02-25","is_overdue":false,"days_overdue":0,"status":"certified","repair_count":1}`,
+    `{"history":[{"event":"cited","at":"2027-01-06T09:28:59.907Z","by":"ian","deadline":"2027-02-05"},{"event":"extended","at":"2027-01-06T09:28:59.908Z","by":"sue","days":5,"deadline":"2027-02-10","reason":"Parts are late."},{"event":"repair_uploaded","at":"2027-01-06T09:28:59.910Z","by":"olga","repair":1,"account":"I had the bolts replaced."},{"event":"repair_verified","at":"2027-01-06T09:28:59.912Z","by":"ian","repair":1,"findings":"It's sound."}],"next":null}`,
+  ),
+]
+
+test "data from before appeals reads as it did, and has 30 days to appeal" with scenarios {
+  environment = ["ADMIN_TOKEN={administrator_token}", "TIME_ZONE=UTC"]
+  scenarios.run(
+    main,
+    autostart: false,
+    settings: environment.map(it => it[..]),
+    files: files_before_appeals,
+    () => {
+      move_clock((time.parse("2027-02-05T23:00:00Z") else panic("that's a time")) - Clock.now())
+      start([])
+      olga = as_user("olga").with_login(administrator().post("/people/olga/token", ""))
+      sue = as_user("sue").with_login(administrator().post("/people/sue/token", ""))
+      expect olga.get("/severities").json_at("severities")
+        == `[{"name":"hazardous","correction_days":30,"extension_cap_days":20,"appeal_days":30}]`
+
+      [open, certified] = listed(olga, "all") else panic("there are two")
+      for i, case in [open, certified] {
+        (shown, history) = shown_before_appeals[i]
+        expect olga.get(case).body
+          == shown.trim_suffix("}") + `,"appeal":"none","appeal_by":"2027-02-05"}`
+        expect olga.get("{case}/history").body == history
+      }
+
+      expect olga.get("{certified}/certificate").text_at("issued_on") == "2027-01-06"
+      for client in [olga, sue] {
+        expect lists_with(client, open) == ["all", "open"]
+        expect lists_with(client, certified) == ["all", "certified"]
+      }
+
+      expect_error(appeal(olga, certified), 409, "already_certified")
+      expect_step(appeal(olga, open), "open", "pending")
+      expect_step(withdraw(sue, open), "withdrawn", "granted")
+      power_loss()
+      start([])
+      expect events_of(olga, open) == ["cited", "appealed", "withdrawn"]
+      expect lists_with(sue, open) == ["all", "withdrawn"]
+    },
+  )
+}
+
 // ## Failures
 
 test "whatever fails, an acknowledged extension is kept and a retry doesn't grant it twice"
