@@ -9,7 +9,7 @@ import ./history { Entry, Event }
 import ./listing { CaseIndexes, HistoryIndexes }
 import ./person { Person, Role }
 import ./severity { Terms }
-import ./violation { Appeal, Case, Extension }
+import ./violation { Case, Extension }
 
 // The role that signing in gives the administrator. Everyone else gets 0, and has a Role in
 // `people`.
@@ -190,10 +190,11 @@ pub State is saved_state.Stored {
       "only its owner appeals a case, once and in time",
       cases.all_changes(before.cases, (_, was, now) => {
         case = unlocked(now else return true)
-        earlier: Appeal = if was is some(stored) { unlocked(stored).appeal } else { :not_filed }
+        original = was else return case.appeal is :not_filed
+        earlier = unlocked(original).appeal
         match earlier {
           :pending => true  // The next rule says how it may end.
-          :not_filed if case.appeal is :pending => tx.user_id == case.citation.owner_id
+          :not_filed if case.appeal is :pending => tx.user_id == original.owner
             and time.days_between(case.citation.cited_on, today) <= case.citation.terms.appeal_days
           else => case.appeal == earlier
         }
@@ -204,12 +205,12 @@ pub State is saved_state.Stored {
     kept_appeals = tx.keeps_rule(
       "an appeal ends only by its owner's retraction or an independent supervisor's decision",
       cases.all_changes(before.cases, (_, was, now) => {
-        original = unlocked(was else return true)
-        original.appeal is not :pending or match unlocked(now else return false).appeal {
+        (some(original), some(stored)) = (was, now) else return true
+        unlocked(original).appeal is not :pending or match unlocked(stored).appeal {
           :not_filed => false
           :pending => true
-          :retracted => tx.user_id == original.citation.owner_id
-          :denied | :granted => is_supervisor and tx.user_id != original.citation.cited_by
+          :retracted => tx.user_id == original.owner
+          :denied | :granted => is_supervisor and tx.user_id != unlocked(original).citation.cited_by
         }
       }),
     )
