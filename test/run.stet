@@ -1,6 +1,6 @@
-// Takes the largest case that the limits allow through the built server, on real sockets and files.
-// It's run in an empty folder, with the program's path in PROGRAM and a free address in PORT and
-// URL.
+// Takes the largest cases that the limits allow through the built server, on real sockets and
+// files. It's run in an empty folder, with the program's path in PROGRAM and a free address in
+// PORT and URL.
 import exec
 import json { Json }
 import settings
@@ -8,7 +8,17 @@ import time { Date }
 import web
 
 data Added is Json { token: Text }
-data Case is Json { id: Text, cited_on: Date, deadline: Date, extension_days_left: Int }
+
+data Case is Json {
+  id: Text,
+  cited_on: Date,
+  deadline: Date,
+  extension_days_left: Int,
+  status: Text,
+  appeal: Text,
+  appeal_by: Date,
+}
+
 data Certificate is Json { description: Text, verified_by: Text }
 
 const administrator_token = "a-token-for-this-script-alone"
@@ -50,15 +60,8 @@ fn add_person(id: Str, role: Str) -> web.Client {
   client(json.decode<Added>(send(client(administrator_token), "POST", "/people", person)).token)
 }
 
-fn main() {
-  var server = start()
-  terms =
-    json.object().put("correction_days", most_days).put("extension_cap_days", most_days).finish()
-  _ = send(client(administrator_token), "PUT", "/severities/minor", terms)
-  inspector = add_person("ian", "inspector")
-  supervisor = add_person("sue", "supervisor")
-  owner = add_person("olga", "owner")
-
+// Cites Olga in the longest words, grants every extension, and returns the case's id.
+fn add_largest_case(inspector: web.Client, supervisor: web.Client) -> Text {
   (address, statement) = (longest_json(longest_address), longest_json(longest_statement))
   citation = "\{\"owner_id\":\"olga\",\"severity\":\"minor\",\"address\":{address},\"description\":{statement}}"
   id = json.decode<Case>(send(inspector, "POST", "/cases", citation)).id
@@ -69,6 +72,33 @@ fn main() {
     _ = send(supervisor, "POST", "/cases/{id}/extensions", "\{\"days\":1,\"reason\":{reason}}")
   }
 
+  id
+}
+
+fn main() {
+  var server = start()
+  terms = json.object()
+    .put("correction_days", most_days)
+    .put("extension_cap_days", most_days)
+    .put("appeal_days", most_days)
+    .finish()
+  _ = send(client(administrator_token), "PUT", "/severities/minor", terms)
+  inspector = add_person("ian", "inspector")
+  supervisor = add_person("sue", "supervisor")
+  other_supervisor = add_person("sam", "supervisor")
+  owner = add_person("olga", "owner")
+
+  statement = longest_json(longest_statement)
+  (grounds, reason) = ("\{\"grounds\":{statement}}", "\{\"reason\":{statement}}")
+
+  mistaken_id = add_largest_case(inspector, supervisor)
+  _ = send(owner, "POST", "/cases/{mistaken_id}/appeal", grounds)
+  _ = send(owner, "POST", "/cases/{mistaken_id}/appeal/retraction", reason)
+  _ = send(other_supervisor, "POST", "/cases/{mistaken_id}/withdrawal", reason)
+
+  id = add_largest_case(inspector, supervisor)
+  _ = send(owner, "POST", "/cases/{id}/appeal", grounds)
+  _ = send(supervisor, "POST", "/cases/{id}/appeal/denial", reason)
   _ = send(owner, "POST", "/cases/{id}/repairs", "\{\"account\":{statement}}")
   _ = send(inspector, "POST", "/cases/{id}/repairs/1/verification", "\{\"findings\":{statement}}")
 
@@ -84,6 +114,14 @@ fn main() {
   expected = Certificate { description: "🏠".repeat(longest_statement), verified_by: "ian" }
   if owner.get_json<Certificate>("/cases/{id}/certificate") != expected {
     panic("the certificate is wrong")
+  }
+
+  withdrawn = owner.get_json<Case>("/cases/{mistaken_id}")
+  if case.appeal != "denied"
+      or withdrawn.appeal != "retracted"
+      or withdrawn.status != "withdrawn"
+      or time.days_between(case.cited_on, case.appeal_by) != most_days {
+    panic("an appeal or the withdrawal is lost")
   }
 
   if exec.stop(server, :term, 10s) is not :exited(0) { panic("the server didn't stop cleanly") }
