@@ -2,6 +2,8 @@
 
 An HTTP service with which a city's building office follows violations from citation to certificate. An inspector cites a violation, and its severity sets the deadline. Staff (inspectors and supervisors) can extend that, up to the severity's cap. The owner uploads an account of the repair, and staff reject or verify it. A verification issues the certificate, and can't be made by anyone who extended the case.
 
+An owner who thinks that a citation is wrong can appeal it once, within the severity's appeal days. The deadline keeps running, but no repair can be verified until they retract the appeal or a supervisor decides it. A supervisor who neither cited nor extended a case can withdraw it, which closes it without a certificate and grants any pending appeal.
+
 ## Running it
 
     stet build
@@ -18,6 +20,8 @@ An HTTP service with which a city's building office follows violations from cita
 If a required setting is unset or empty, the service names it on standard error and exits with 2, without listening or touching the data.
 
 **An office that has run without `TIME_ZONE` must now set it.** Its data opens as before, with the dates that it was given in UTC. The zone may differ from one start to the next, and dates that are on record never change with it.
+
+**Data from before there were appeals opens with nothing lost.** Its severities and cases have 30 appeal days, counted from `cited_on`. Back it up first, since the earlier release won't start on data that uses appeals or withdrawals.
 
 A new service has no severities and no people. The administrator enters both, with a token that can't see or change a case. This takes one case to its certificate:
 
@@ -44,7 +48,7 @@ All data is held in memory, as well as being saved in `DATA`. No case is ever re
 
 The limit is the setting `STET_MEMORY`, or else the container's or the machine's memory. Make it at least twice what the data takes, such as `STET_MEMORY=512M` for those cases. The log warns once half is used, and memory runs out at three quarters: `256M` held about 93,000 of them.
 
-**When memory runs out,** a write that adds data gets 507 with `{"error":"memory",…}`, and saves nothing. That goes for citations, and also for extensions, repairs and verdicts, though a small one may still fit. Deadlines keep running meanwhile. Nothing on record is lost, and reads go on, though a large page can get 503 or 507. A small reserve lets the administrator still revoke a token. `/healthz` doesn't show any of this, so watch the log.
+**When memory runs out,** a write that adds data gets 507 with `{"error":"memory",…}`, and saves nothing. That goes for citations, and also for every later step, though a small one may still fit. Deadlines keep running meanwhile, and so does the time to appeal. Nothing on record is lost, and reads go on, though a large page can get 503 or 507. A small reserve lets the administrator still revoke a token. `/healthz` doesn't show any of this, so watch the log.
 
 **The office should then** stop the service, and start it on the same data with a higher `STET_MEMORY`, on a machine or container that has that much. Then send the refused requests again. Restarting with the same limit won't make room, and with a limit too small for the data, the service refuses to start and says how much it needs. It only finds that out by opening the data, which a new release may upgrade, so back up before you install one.
 
@@ -53,16 +57,20 @@ The limit is the setting `STET_MEMORY`, or else the container's or the machine's
 | Route | Who | Body, or what it shows |
 |-|-|-|
 | `POST /cases` | inspectors | `owner_id`, `address`, `description`, `severity` |
-| `GET /cases` | staff see all, and owners their own | Earliest deadline first. `?show=` is `all`, `open`, `awaiting_reinspection`, `certified` or `overdue` |
-| `GET /cases/:id` | staff, its owner | Includes `status`, `deadline`, `is_overdue`, `days_overdue`, `extension_days_left` and `repair_count` |
-| `GET /cases/:id/history` | staff, its owner | Every step, with its reason, account or findings |
+| `GET /cases` | staff see all, and owners their own | Earliest deadline first. `?show=` is `all`, `open`, `awaiting_reinspection`, `certified`, `withdrawn`, `appealed` (pending) or `overdue` |
+| `GET /cases/:id` | staff, its owner | Includes `status`, `deadline`, `is_overdue`, `days_overdue`, `extension_days_left`, `repair_count`, `appeal_by` and `appeal`, which is `none`, `pending`, `retracted`, `denied` or `granted` |
+| `GET /cases/:id/history` | staff, its owner | Every step, with its reason, account, findings or grounds |
 | `GET /cases/:id/certificate` | staff, its owner | 404 until a repair is verified |
 | `POST /cases/:id/extensions` | staff | `days`, `reason` |
 | `POST /cases/:id/repairs` | its owner | `account`. Repairs are numbered from 1, so this one is the reply's `repair_count` |
 | `POST /cases/:id/repairs/:repair/rejection` | staff | `findings` |
 | `POST /cases/:id/repairs/:repair/verification` | staff who didn't extend the case | `findings` |
+| `POST /cases/:id/appeal` | its owner, through the end of `appeal_by` | `grounds` |
+| `POST /cases/:id/appeal/retraction` | its owner | `reason` |
+| `POST /cases/:id/appeal/denial` | a supervisor who didn't cite it | `reason` |
+| `POST /cases/:id/withdrawal` | a supervisor who neither cited nor extended it | `reason` |
 | `GET /severities` | anyone signed in | The office's table |
-| `PUT`, `DELETE /severities/:name` | the administrator | `correction_days`, `extension_cap_days` |
+| `PUT`, `DELETE /severities/:name` | the administrator | `correction_days`, `extension_cap_days`, and `appeal_days`, which becomes 30 if it's left out |
 | `GET /me` | staff, owners | Who the token belongs to |
 | `GET /people` | staff, the administrator | Everyone's id, name and role |
 | `POST /people` | the administrator | `id`, `name`, `role`. The reply has the `token`, which isn't shown again |
@@ -70,15 +78,18 @@ The limit is the setting `STET_MEMORY`, or else the container's or the machine's
 | `POST`, `DELETE /people/:id/token` | the administrator | Replaces or revokes the token |
 | `GET /healthz` | anyone | Whether the service is up |
 
-Cases, history and people come in pages: pass a reply's `next` as `?from=`, and `?limit=` up to 200. To retry a write safely, send it with an `Idempotency-Key` header, and retry within a day. A token is never sent twice, so a retry of a write that issued one gets 409 `already_done`. A refusal looks like `{"error":"past_cap","message":"…"}`. A step can be refused with 403 `not_allowed` or `not_independent`, or 409 `past_cap`, `repair_pending`, `repair_not_pending` or `already_certified`.
+Cases, history and people come in pages: pass a reply's `next` as `?from=`, and `?limit=` up to 200. To retry a write safely, send it with an `Idempotency-Key` header, and retry within a day. A token is never sent twice, so a retry of a write that issued one gets 409 `already_done`. A refusal looks like `{"error":"past_cap","message":"…"}`. A step can be refused with 403 `not_allowed` or `not_independent`, or 409 `past_cap`, `repair_pending`, `repair_not_pending`, `already_appealed`, `appeal_too_late`, `appeal_pending`, `appeal_not_pending`, `already_certified` or `already_withdrawn`.
 
 ## What's proved, and what's tested
 
 **Proved for every route,** including any that's added later, taking the server library's storage on trust. These rules go by who is signed in, and it's only tested that a token signs in the right person, and that nobody else's is the administrator's.
-- Only an inspector cites. A case takes its days and its cap from the table as it stands, and keeps them and its owner.
+- Only an inspector cites. A case takes its days, its cap and its appeal days from the table as it stands, and keeps them and its owner.
 - A stored deadline is the day of the citation, plus those days, plus the extensions. No series of extensions passes the cap.
 - Only staff add an extension, in their own name, and none is ever removed.
 - A certificate issues only when an uploaded repair is verified by an inspector or a supervisor who granted none of that case's extensions. A certified case never changes.
+- A case ends without a certificate only when a supervisor who neither cited nor extended it withdraws it. A withdrawn case never changes.
+- Only its owner appeals a case, once, and within its appeal days by the office's calendar.
+- An appeal stays pending until its owner retracts it or a supervisor who didn't cite the case decides it, and how it ended never changes. No case closes with one pending, and one is only granted by withdrawing the case.
 - Only its owner uploads a case's repair, and nothing that an owner does closes a case or moves its deadline.
 - A citation or a certificate is dated the day that it's saved, by the office's calendar. That calendar's zone is the one that was read from `TIME_ZONE`, with no default. Looking up the zone by its name, and working out the date there, are only tested.
 - A route can open a stored case or its history only for staff or for that case's owner. That doesn't cover the lists' indexes, where any route could see whose cases there are, with their statuses and deadlines.
@@ -93,11 +104,11 @@ The rules on changes are also checked as each change is saved. They don't look a
 | What's proved | What's only tested |
 |-|-|
 | A citation saves the owner, address, description and severity that were sent. A step is saved on the case that was named, with the days, repair number and words that were sent | Reading those from the request |
-| A case accepts every extension that fits before it's certified, an upload whenever it's open, and every rejection or independent verification of its waiting repair | That the routes let the right people through to it |
-| What's shown of a case, a history entry or a certificate is what's stored. A case's days left, latest deadline and days overdue are right for the date that it's shown on | That a route shows the case that was asked for, on the office's date, and the JSON that's sent |
-| Which lists a case belongs in: `all`, its own status, and `overdue` if it's past its deadline and not certified. Whose cases a reader's lists are for: everyone's for staff, and an owner's own | That the lists follow those rules: filing a case in them, and reading them back in order, by the office's date, with none missing or repeated, even if cases change between pages |
+| Until it's certified or withdrawn, a case accepts every extension that fits, an upload whenever it's open, every rejection of its waiting repair, and every independent verification of it while no appeal is pending. It also accepts a first appeal that's in time, a retraction or an independent denial of a pending one, and every independent withdrawal | That the routes let the right people through to it, and which refusal a step gets |
+| What's shown of a case, a history entry or a certificate is what's stored. A case's days left, latest deadline, last day to appeal and days overdue are right for the date that it's shown on | That a route shows the case that was asked for, on the office's date, and the JSON that's sent |
+| Which lists a case belongs in: `all`, its own status, `appealed` if its appeal is pending, and `overdue` if it's past its deadline and neither certified nor withdrawn. Whose cases a reader's lists are for: everyone's for staff, and an owner's own | That the lists follow those rules: filing a case in them, and reading them back in order, by the office's date, with none missing or repeated, even if cases change between pages |
 | For anyone but staff, the reply to a GET of a case or a certificate is the same whether or not another owner's case exists, even if it's a refusal. So is the reply to a GET of that case's history, and the lookup that begins each step | That lists, the reader's own histories and the rest of a step give nothing away, and that each handler passes on the real caller. Timing is neither proved nor tested |
 
-**Only tested,** as well: who may list the people, what the routes for people and severities save and show, the limits on input, that a start that's refused for its settings leaves the data alone, and that acknowledged writes survive crashes, retries and races. One test runs random sequences of requests, waits and power failures on the server and on a plain model of the office, and compares the refusals, lists, cases, histories and certificates.
+**Only tested,** as well: who may list the people, what the routes for people and severities save and show, the limits on input, that older data opens as it was, that a start that's refused for its settings leaves the data alone, and that acknowledged writes survive crashes, retries and races. One test runs random sequences of requests, waits and power failures on the server and on a plain model of the office, and compares the refusals, lists, cases, histories and certificates.
 
 To read the code, start with src/violation.stet (a case), src/state.stet (the rules on every change) and src/access.stet (who may do what). src/privacy.stet has the proofs about other owners' cases. NOTES.md has the open questions and the smaller rules.
