@@ -2,6 +2,7 @@
 
 ## Open questions about the spec
 - **Can a case follow a sale?** The spec doesn't say so, so a case keeps its owner.
+- **Should an owner's `citations_at_address` count other owners' cases?** It was asked for as how many times the address has been cited, but that would tell an owner that others' cases exist, against rule 5. So an owner's number counts only their own, and can be lower than the staff's.
 
 ## Rules that must always hold
 1. My deadline is the one that the office's table gave on the day I was cited, plus the extensions I was granted.
@@ -17,6 +18,8 @@
 11. A start that's refused for its settings leaves the office's data just as it was.
 12. A case ends without a certificate only when a supervisor who neither cited nor extended it withdraws it, and then it never changes.
 13. My appeal stays pending until I retract it or a supervisor who didn't cite me decides it, and no case closes with one pending.
+14. Two ways of typing an address that differ only in the capitals A to Z and in spacing get the same cases and the same number.
+15. A case always shows its address just as it was cited.
 
 ## Other rules
 - The port is taken before the data is opened, so a caller who connects while it loads waits. If the port can't be had, the start fails without touching the data.
@@ -41,8 +44,11 @@
 - Supervisors don't cite.
 - An owner sees all of their case's history, with the ids of the staff who acted. Another owner's case gets 404.
 - A case that's extended while someone pages through a list keeps its place until they reach the end, and is shown with its new deadline. One that joins or leaves the list meanwhile may or may not be shown.
-- A `from` that can't be read, or that's from another list, gets the first page. A page of long items can end before its `limit`, so only a null `next` ends a list.
+- `citations_at_address` counts the cases at that address that the reader may see, but for withdrawn ones, as of each request. The administrator sees no case, and so gets 0.
+- Looking up one building doesn't slow down as the office cites or extends others.
+- A `from` that can't be read, or that's from another list, gets the first page. Each address has its own lists, however it's typed. A page of long items can end before its `limit`, so only a null `next` ends a list.
 - People are never removed, so an id is never reused. Someone who leaves has their token revoked. A token doesn't expire.
 - A role can change between inspector and supervisor, but not to or from owner.
 - A severity's days, its cap and its appeal days are each from 0 to 3,650. Its name, like a person's id, is up to 64 lower-case letters, digits, `-` or `_`.
 - A name has up to 200 characters, an address 300, and a description, reason, account, findings or grounds 10,000. None may be empty or all white space. One made only of invisible characters that aren't white space is accepted, as a lone full stop would be.
+- White space is the same there as in comparing addresses: Unicode's spaces, tabs and line breaks, and the zero-width U+200B to U+200D, U+2060 and U+FEFF.
