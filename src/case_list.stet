@@ -2,14 +2,16 @@
 //
 // An extension moves a case down the index, perhaps past a reader who has already seen it. So until
 // they reach the end, a case keeps the place that it had at their first page.
+import codec
 import json { Json }
 import time { Date }
 import ./access { Viewer }
+import ./address
 import ./listing { Selection }
 import ./paging { PageSize }
 import ./state { State }
 import ./views { CaseView }
-import ./violation
+import ./violation { Address }
 
 pub data CasesPage { cases: List<CaseView>, next: Text? }
 pub CasesPage is Json { writes_null = true }
@@ -27,19 +29,29 @@ data Cursor { since: Text, last: Place? }
 pub fn page(
   state: State,
   viewer: Viewer,
+  at_address: Address?,
   selection: Selection,
   from: Str,
   limit: PageSize,
   today: Date,
 ) -> CasesPage {
   owner_id = viewer.listed_owner()
-  list_name = "{owner_id}.{selection.name}"
+  address_key = at_address.map(typed => address.key(typed)) else listing.every_address
+  list_name = name_of_list(owner_id, address_key, selection)
   cursor = parse_cursor(list_name, from) else first_cursor(state, owner_id)
 
   var cases = List<CaseView>(), bytes = 0, next = ""
 
   // One more than fits shows whether there's another page.
-  for (deadline, id) in next_places(state, viewer, selection, cursor, limit + 1, today) {
+  for (deadline, id) in next_places(
+    state,
+    viewer,
+    address_key,
+    selection,
+    cursor,
+    limit + 1,
+    today,
+  ) {
     case = access.case(state, viewer, id)
     if not selection.includes(case, today) { continue }
     if cases.size == limit or bytes >= full_page_bytes { return CasesPage { cases, next } }
@@ -51,6 +63,12 @@ pub fn page(
   }
 
   CasesPage { cases, next: none }
+}
+
+// This begins a `next`. An address is in hex, so that it has no dot and is safe in a URL.
+fn name_of_list(owner_id: Str, address_key: Str, selection: Selection) -> Text {
+  name = "{owner_id}.{selection.name}"
+  if address_key == listing.every_address { name } else { "{name}-{codec.hex(address_key)}" }
 }
 
 // Returns none unless this is a `next` from the same list.
@@ -65,25 +83,29 @@ fn first_cursor(state: State, owner_id: Str) -> Cursor {
 }
 
 // The places that follow the cursor, in order: those of the list's next `count` cases that haven't
-// moved, and of every case that has, whether or not it's in this list.
+// moved, and of every case at its address that has, whether or not it's in the selection.
 fn next_places(
   state: State,
   viewer: Viewer,
+  address_key: Str,
   selection: Selection,
   cursor: Cursor,
   count: Int,
   today: Date,
 ) -> List<Place> {
   (owner_id, name) = (viewer.listed_owner(), selection.name)
-  moved = deadlines_before_moving(state, viewer, cursor.since)
-  var rows = state.cases.all_by(it => it.listed).under((owner_id, name))
-  if cursor.last is some((deadline, id)) { rows = rows.after((owner_id, name, deadline, id)) }
-  if selection is :overdue { rows = rows.before((owner_id, name, today)) }
+  moved = deadlines_before_moving(state, viewer, address_key, cursor.since)
+  var rows = state.cases.all_by(it => it.listed).under((owner_id, address_key, name))
+  if cursor.last is some((deadline, id)) {
+    rows = rows.after((owner_id, address_key, name, deadline, id))
+  }
+
+  if selection is :overdue { rows = rows.before((owner_id, address_key, name, today)) }
 
   var places = List<Place>()
   for row in take rows {
     if places.size == count { break }
-    (_, _, deadline, id) = row.walk_key()
+    (_, _, _, deadline, id) = row.walk_key()
     if not moved.has(id) { places.push((deadline, id)) }
   }
 
@@ -96,16 +118,42 @@ fn next_places(
   places
 }
 
-// For each of the viewer's cases that was extended after `since`, the deadline that it had before.
-fn deadlines_before_moving(state: State, viewer: Viewer, since: Str) -> Map<Text, Date> {
-  owner_id = viewer.listed_owner()
+// For each of the viewer's cases at this address that was extended after `since`, the deadline that
+// it had before.
+fn deadlines_before_moving(
+  state: State,
+  viewer: Viewer,
+  address_key: Str,
+  since: Str,
+) -> Map<Text, Date> {
   var deadlines = Map<Text, Date>()
-  for row in state.history.all_by(it => it.extensions).under(owner_id).after((owner_id, since)) {
-    (case_id, _) = row.key()
-    some(:extended(days, _, deadline)) = access.read_row(viewer, row.value())?.event
-      else panic("this index has only extensions, under those who may read them")
+  for entry_key in extensions_after(state, viewer.listed_owner(), address_key, since) {
+    (case_id, _) = entry_key
+    stored = state.history.get(entry_key) else panic("an index has only rows that exist")
+    some(:extended(days, _, deadline)) = access.read_row(viewer, stored)?.event
+      else panic("these indexes have only extensions, under those who may read them")
     _ = deadlines.get_or_insert(case_id, violation.days_after(deadline, -days))
   }
 
   deadlines
+}
+
+// Where the history has the extensions that came after `since`, with each case's earliest first.
+fn extensions_after(
+  state: State,
+  owner_id: Str,
+  address_key: Str,
+  since: Str,
+) -> List<(Text, Int)> {
+  everywhere = state.history.all_by(it => it.extensions).under(owner_id).after((owner_id, since))
+  if address_key == listing.every_address { return everywhere.keys() }
+  if everywhere.count() == 0 { return [] }
+
+  // A history entry has no address. Going by the building's cases takes no longer however many
+  // others were extended.
+  case_ids =
+    state.cases.all_by(it => it.listed).under((owner_id, address_key, Selection.all.name)).keys()
+  case_ids.flat_map(id => {
+    state.history.all_by(it => it.case_extensions).under(id).after((id, since)).keys()
+  })
 }

@@ -58,13 +58,21 @@ fn cite(caller: SignedIn<Text>, request: Request, new: NewCase) -> Response {
   })
 }
 
-data CasesWanted is http.Query { show: Selection = :all, from: Text = "", limit: PageSize = 50 }
+data CasesWanted {
+  address: Address?,
+  show: Selection = :all,
+  from: Text = "",
+  limit: PageSize = 50,
+}
+
+// An empty address gets 400, and not every case.
+CasesWanted is http.Query { null_is_none = false }
 
 fn list(caller: SignedIn<Text>, request: Request, wanted: CasesWanted) -> CasesPage {
   today = calendar.today()
   database.read(request, state => {
     viewer = access.viewer_for(state, caller)
-    case_list.page(state, viewer, wanted.show, wanted.from, wanted.limit, today)
+    case_list.page(state, viewer, wanted.address, wanted.show, wanted.from, wanted.limit, today)
   })
 }
 

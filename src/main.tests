@@ -201,9 +201,13 @@ fn open_office() -> Office {
 }
 
 fn cite(by: TestClient, owner_id: Str, severity: Str = "hazardous") -> Reply {
+  cite_at(by, owner_id, "1 {owner_id} Street", severity)
+}
+
+fn cite_at(by: TestClient, owner_id: Str, typed: Str, severity: Str = "hazardous") -> Reply {
   citation = json.object()
     .put("owner_id", owner_id)
-    .put("address", "1 {owner_id} Street")
+    .put("address", typed)
     .put("description", "The fire escape is loose.")
     .put("severity", severity)
   by.post("/cases", citation.finish())
@@ -924,12 +928,25 @@ test "a long history comes in order, a page at a time" with scenarios {
 
 // ## Lists
 
+// The path of a list of cases, with an address if one is typed.
+fn list_path(show: Str, typed: Str?) -> Text {
+  if typed is some(text) {
+    "/cases?show={show}&address={text.percent_encode()}"
+  } else {
+    "/cases?show={show}"
+  }
+}
+
+fn paths_in(page: Reply) -> List<Text> {
+  List.filled_by(page.int_at("cases.size"), i => "/cases/{page.text_at("cases.{i}.id")}")
+}
+
 // Returns the paths of the cases in a list, which it reads two at a time.
-fn listed(by: TestClient, show: Str) -> List<Text> {
+fn listed(by: TestClient, show: Str, typed: Str? = none) -> List<Text> {
   var paths = List<Text>(), from = ""
   loop {
-    page = by.get("/cases?show={show}&limit=2&from={from}")
-    for i in 0..page.int_at("cases.size") { paths.push("/cases/{page.text_at("cases.{i}.id")}") }
+    page = by.get("{list_path(show, typed)}&limit=2&from={from}")
+    paths.append(paths_in(page))
     if page.json_at("next") == "null" { return paths }
     from = page.text_at("next")
   }
@@ -1048,6 +1065,118 @@ test "a page of long cases ends early, and the next has the rest" with scenarios
     second = office.olga.get("/cases?from={first.text_at("next")}")
     expect first.int_at("cases.size") == 34 and second.int_at("cases.size") == 6
     expect second.json_at("next") == "null"
+  })
+}
+
+// ## Addresses
+
+// Cites a case at this address, and returns its path.
+fn Office.case_at(self, typed: Str, owner_id: Str = "olga", severity: Str = "hazardous") -> Text {
+  "/cases/{cite_at(@ian, owner_id, typed, severity).text_at("id")}"
+}
+
+// `query` has any other parameters, as in "limit=1".
+fn look_up(by: TestClient, typed: Str, query: Str = "") -> Reply {
+  by.get("/cases?address={typed.percent_encode()}&{query}")
+}
+
+test "an address finds its cases however it's typed, and each shows it as it was cited"
+    with scenarios {
+  with_server(() => {
+    office = open_office()
+    spellings = ["1 Elm St", " 1  ELM st ", "1\telm\u{a0}St\n"]
+    cases = spellings.map(typed => office.case_at(typed))
+    for other in ["1 Elm", "1 Elm St.", "1 Elm Street", "1 Elm St\u{0}all", "1+Elm&St=%"] {
+      case = office.case_at(other)
+      expect listed(office.sue, "all", other) == [case]
+    }
+
+    for client in [office.ian, office.sue, office.olga] {
+      page = client.get("/cases?address=1+elm+st")
+      for i, typed in spellings {
+        expect listed(client, "all", typed) == cases[..]
+        expect look_up(client, typed).body == page.body
+        expect page.text_at("cases.{i}.address") == typed
+      }
+    }
+  })
+}
+
+test "an owner finds only their own cases at an address" with scenarios {
+  with_server(() => {
+    office = open_office()
+    (olgas, ottos) = (office.case_at("9 Oak Ave"), office.case_at("9 oak ave", "otto"))
+    expect listed(office.sue, "all", "9 Oak Ave") == [olgas, ottos]
+    expect listed(office.olga, "all", "9 Oak Ave") == [olgas]
+    expect listed(office.otto, "all", "9 Oak Ave") == [ottos]
+    expect listed(administrator(), "all", "9 Oak Ave").is_empty()
+  })
+}
+
+test "an address that's blank, or over 300 characters as it's sent, gets 400" with scenarios {
+  with_server(() => {
+    office = open_office()
+    longest = "é".repeat(300)
+    for typed in [
+      "",
+      " ",
+      "\t\n",
+      "\u{a0}\u{200b}",
+      "{longest}é",
+      "{longest} ",
+      " ".repeat(300) + "a",
+    ] {
+      expect look_up(office.sue, typed).status() == 400
+    }
+
+    for query in ["address", "address=%ff"] {
+      expect office.sue.get("/cases?{query}").status() == 400
+    }
+
+    cases = List.filled_by(3, _ => office.case_at(longest))
+    expect listed(office.sue, "all", longest) == cases
+  })
+}
+
+test "a cursor is for one address, however that's typed" with scenarios {
+  with_server(() => {
+    office = open_office()
+    addresses: List<Str?> = [none, "1 Elm St", "1 Elm St.", "1 Elm", "."]
+    for _ in 0..2 {
+      for typed in addresses { _ = office.case_at(typed else continue) }
+    }
+
+    for source in addresses {
+      from = office.olga.get("{list_path("all", source)}&limit=1").text_at("next")
+      for typed in addresses {
+        cases = listed(office.olga, "all", typed)
+        path = if typed is some(text) {
+          list_path("all", " {text.upper_ascii()}")
+        } else {
+          "/cases?show=all"
+        }
+
+        expect paths_in(office.olga.get("{path}&from={from}"))
+          == if typed == source { cases[1..] } else { cases[..] }
+      }
+    }
+  })
+}
+
+test "extensions between an address's pages move none of its cases, and bring in no others"
+    with scenarios {
+  with_server(() => {
+    office = open_office()
+    here = List.filled_by(3, _ => office.case_at("1 Elm St"))
+    (ottos, elsewhere) = (office.case_at("1 Elm St", "otto"), office.case_at("2 Elm St"))
+    expect extend(office.sue, here[2], 1).status() == 201
+    from = look_up(office.olga, "1 Elm St", "limit=1").text_at("next")
+    for case in [here[0], here[1], here[1], ottos, elsewhere] {
+      expect extend(office.sue, case, 5).status() == 201
+    }
+
+    expect paths_in(look_up(office.olga, "1 Elm St", "from={from}")) == here[1..]
+    expect listed(office.olga, "all", "1 Elm St") == [here[2], here[0], here[1]]
   })
 }
 
