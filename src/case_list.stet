@@ -13,7 +13,8 @@ import ./state { State }
 import ./views { CaseView }
 import ./violation { Address }
 
-pub data CasesPage { cases: List<CaseView>, next: Text? }
+// `citations_at_address` is left out unless an address was asked for, and is never null.
+pub data CasesPage { cases: List<CaseView>, next: Text?, citations_at_address: Int?? }
 pub CasesPage is Json { writes_null = true }
 
 // A page ends early once its cases take this much JSON, so that long ones can't make it huge.
@@ -40,6 +41,7 @@ pub fn page(
   list_name = name_of_list(owner_id, address_key, selection)
   cursor = parse_cursor(list_name, from) else first_cursor(state, owner_id)
 
+  citations_at_address = at_address.map(_ => some(count_citations(state, owner_id, address_key)))
   var cases = List<CaseView>(), bytes = 0, next = ""
 
   // One more than fits shows whether there's another page.
@@ -54,7 +56,9 @@ pub fn page(
   ) {
     case = access.case(state, viewer, id)
     if not selection.includes(case, today) { continue }
-    if cases.size == limit or bytes >= full_page_bytes { return CasesPage { cases, next } }
+    if cases.size == limit or bytes >= full_page_bytes {
+      return CasesPage { cases, next, citations_at_address }
+    }
 
     view = views.of_case(id, case, today)
     bytes += json.encode(view).size
@@ -62,7 +66,16 @@ pub fn page(
     next = "{list_name}.{cursor.since}.{deadline}.{id}"
   }
 
-  CasesPage { cases, next: none }
+  CasesPage { cases, next: none, citations_at_address }
+}
+
+// A withdrawn case was the office's mistake, so it doesn't count. Like a list, this covers only an
+// owner's own cases, or they could tell that another's exist.
+fn count_citations(state: State, owner_id: Str, address_key: Str) -> Int {
+  all = state.cases.all_by(it => it.listed).under((owner_id, address_key, Selection.all.name))
+  withdrawn =
+    state.cases.all_by(it => it.listed).under((owner_id, address_key, Selection.withdrawn.name))
+  all.count() - withdrawn.count()
 }
 
 // This begins a `next`. An address is in hex, so that it has no dot and is safe in a URL.

@@ -1080,6 +1080,10 @@ fn look_up(by: TestClient, typed: Str, query: Str = "") -> Reply {
   by.get("/cases?address={typed.percent_encode()}&{query}")
 }
 
+fn citations(by: TestClient, typed: Str) -> Int {
+  look_up(by, typed).int_at("citations_at_address")
+}
+
 test "an address finds its cases however it's typed, and each shows it as it was cited"
     with scenarios {
   with_server(() => {
@@ -1102,7 +1106,7 @@ test "an address finds its cases however it's typed, and each shows it as it was
   })
 }
 
-test "an owner finds only their own cases at an address" with scenarios {
+test "an owner finds and counts only their own cases at an address" with scenarios {
   with_server(() => {
     office = open_office()
     (olgas, ottos) = (office.case_at("9 Oak Ave"), office.case_at("9 oak ave", "otto"))
@@ -1110,6 +1114,58 @@ test "an owner finds only their own cases at an address" with scenarios {
     expect listed(office.olga, "all", "9 Oak Ave") == [olgas]
     expect listed(office.otto, "all", "9 Oak Ave") == [ottos]
     expect listed(administrator(), "all", "9 Oak Ave").is_empty()
+
+    clients = [office.ian, office.sue, office.olga, office.otto, administrator()]
+    expect clients.map(client => citations(client, "9 Oak Ave")) == [2, 2, 1, 1, 0]
+    expect withdraw(office.sue, olgas).status() == 201
+    expect clients.map(client => citations(client, "9 Oak Ave")) == [1, 1, 0, 1, 0]
+  })
+}
+
+test "every case but a withdrawn one is counted, whatever the list and the page" with scenarios {
+  with_server(() => {
+    office = open_office()
+    [_, waiting, certified, appealed, withdrawn] =
+      List.filled_by(5, _ => office.case_at("1 Elm St")) else panic("there are five")
+    for case in [waiting, certified] { expect upload(office.olga, case).status() == 201 }
+    expect verify(office.sue, certified).status() == 201
+    expect appeal(office.olga, appealed).status() == 201
+    first = look_up(office.olga, "1 Elm St", "limit=1")
+    expect first.int_at("citations_at_address") == 5
+
+    expect withdraw(office.sue, withdrawn).status() == 201
+    for show in list_names {
+      for page in ["limit=1", "from={first.text_at("next")}"] {
+        expect look_up(office.olga, "1 Elm St", "show={show}&{page}").int_at("citations_at_address")
+          == 4
+      }
+    }
+  })
+}
+
+test "only a list with an address has a count, even if it was never cited" with scenarios {
+  with_server(() => {
+    office = open_office()
+    expect office.sue.get("/cases").body == `{"cases":[],"next":null}`
+    expect look_up(office.sue, "1 Elm St").body
+      == `{"cases":[],"next":null,"citations_at_address":0}`
+  })
+}
+
+test "a count agrees with its list while others cite and withdraw there" with scenarios {
+  with_server(() => {
+    office = open_office()
+    case = office.case_at("1 Elm St")
+    replies = simulate(only: [], () => tasks.map_index(4, i => match i {
+      0 => cite_at(office.ian, "olga", "1 ELM ST")
+      1 => cite_at(office.ian, "otto", "1 elm st")
+      2 => withdraw(office.sue, case)
+      else => look_up(office.sue, "1 Elm St")
+    }))
+
+    seen = json.decode<Standings>(replies[3].body).cases
+    expect replies[3].int_at("citations_at_address") == seen.count(it => it.status != "withdrawn")
+    expect citations(office.sue, "1 Elm St") == 2
   })
 }
 
@@ -1783,6 +1839,27 @@ test "another owner can't tell how far Olga's case has come" with scenarios {
     wait(day * 60)
     for show in list_names {
       worlds.also_get(["/cases?show={show}&limit=1", "/cases?show={show}&limit=2"])
+    }
+  })
+}
+
+test "another owner can't tell that Olga was cited at their own address" with scenarios {
+  is_withdrawn = each(false, true)
+  two_worlds.run(with_server, worlds => {
+    (office, sam) = (open_office(), add_person("sam", "supervisor"))
+    _ = office.case_at("9 Oak Ave", "otto")
+    _ = worlds.secretly(owner: office.olga, outsiders: [office.otto, anonymous()], () => {
+      cited = cite_at(office.ian, "olga", "9 oak ave")
+      case = "/cases/{cited.text_at("id")}"
+      expect extend(office.sue, case, 1).status() == 201
+      if is_withdrawn { expect withdraw(sam, case).status() == 201 }
+      cited
+    })
+
+    _ = office.case_at("9 Oak Ave", "otto")
+    for show in list_names {
+      path = list_path(show, "9 Oak Ave")
+      worlds.also_get(["{path}&limit=1", "{path}&limit=2"])
     }
   })
 }
