@@ -1881,9 +1881,19 @@ data Step is json.Json {
   repair: Int? = none,
 }
 
+// Each building, as it may be typed. The model goes by this table, and compares no texts.
+const buildings = [
+  ["1 Elm St", " 1  ELM st ", "1\telm\u{a0}St"],
+  ["1 Elm St.", "1 ELM ST.", "1 elm\nst. "],
+]
+
+fn type_address(edit rng: random.Rng, building: Int) -> Str { buildings[building][rng.below(3)] }
+
 data ModelCase {
   id: Text,
   owner: Who,
+  building: Int,
+  address: Text,
   cited_on: Date,
   correction_days: Int,
   cap: Int,
@@ -1984,6 +1994,7 @@ fn ModelCase.record(edit self, who: Who, request: Request, today: Date) {
 data Standing is json.Json {
   id: Text,
   owner_id: Text,
+  address: Text,
   cited_on: Date,
   deadline: Date,
   extension_days_left: Int,
@@ -2005,6 +2016,7 @@ fn ModelCase.standing(self, today: Date) -> Standing {
   Standing {
     id: @id,
     owner_id: @owner.name,
+    address: @address,
     cited_on: @cited_on,
     deadline: @deadline(),
     extension_days_left: @cap - @extra_days(),
@@ -2059,8 +2071,10 @@ fn Model.switch_role(edit self, who: Who) {
   @roles[Int(who)] = role
 }
 
-fn Model.add_case(edit self, who: Who, owner: Who) {
-  reply = cite(@clients[Int(who)], owner.name)
+fn Model.add_case(edit self, edit rng: random.Rng, who: Who, owner: Who) {
+  building = rng.below(buildings.size)
+  typed = type_address(edit rng, building)
+  reply = cite_at(@clients[Int(who)], owner.name, typed)
   status = if @roles[Int(who)] != "inspector" { 403 } else if owner.is_staff() { 400 } else { 201 }
   expect reply.status() == status
   if status != 201 { return }
@@ -2068,6 +2082,8 @@ fn Model.add_case(edit self, who: Who, owner: Who) {
   var case = ModelCase {
     id: reply.text_at("id"),
     owner,
+    building,
+    address: typed,
     cited_on: @today(),
     correction_days: @correction_days,
     cap: @cap,
@@ -2102,22 +2118,33 @@ fn Model.send(edit self, who: Who, at: Int, request: Request) {
 }
 
 // The cases that belong in this list of `who`'s, earliest deadline first.
-fn Model.list(self, who: Who, show: Str) -> List<Standing> {
+fn Model.list(self, who: Who, show: Str, building: Int? = none) -> List<Standing> {
   @cases
     .filter(case => who.is_staff() or case.owner == who)
+    .filter(case => building is none or building == case.building)
     .map(case => case.standing(@today()))
     .filter(case => case.is_in(show))
     .sorted_by(case => case.deadline)
 }
 
+fn Model.citations(self, who: Who, building: Int) -> Int {
+  @list(who, "all", building)
+    .count(case => case.status is "open" | "awaiting_reinspection" | "certified")
+}
+
 data Steps is json.Json { history: List<Step> }
 
 // Expects each list, case, history and certificate that `who` asks for to be as the model has it.
-fn Model.compare(self, who: Who) {
+fn Model.compare(self, edit rng: random.Rng, who: Who) {
   (client, today) = (@clients[Int(who)], @today())
+  building = rng.below(buildings.size)
   for show in list_names {
     expect listed(client, show) == @list(who, show).map(case => "/cases/{case.id}")
+    expect listed(client, show, type_address(edit rng, building))
+      == @list(who, show, building).map(case => "/cases/{case.id}")
   }
+
+  expect citations(client, type_address(edit rng, building)) == @citations(who, building)
 
   for case in @cases.filter(case => who.is_staff() or case.owner == who) {
     path = "/cases/{case.id}"
@@ -2144,8 +2171,11 @@ fn Model.act(edit self, edit rng: random.Rng) {
   owner = if is_blind { anyone } else { @cases[at].owner }
   repair = if is_blind { rng.below(3) } else { @cases[at].count("repair_uploaded") }
   match rng.below(29) {
-    0..=1 =>
-      @add_case(staff, if is_blind { Who.all[rng.below(6)] } else { Who.all[4 + rng.below(2)] })
+    0..=1 => @add_case(
+      edit rng,
+      staff,
+      if is_blind { Who.all[rng.below(6)] } else { Who.all[4 + rng.below(2)] },
+    )
     2..=5 => @send(staff, at, :extend(1 + rng.below(2)))
     6..=10 => @send(owner, at, :upload)
     11..=12 => @send(staff, at, :reject(repair))
@@ -2171,33 +2201,41 @@ test "the server agrees with a plain model of the office" (seed: u64) with scena
   with_server_in(zone, () => {
     var model = Model(utc_offset)
     model.set_terms(1, 3, 1)
-    model.add_case(:ian, :olga)
-    model.add_case(:ivy, :otto)
+    model.add_case(edit rng, :ian, :olga)
+    model.add_case(edit rng, :ivy, :otto)
     if rng.below(2) == 0 { model.switch_role(:ivy) }
     for _ in 0..6 {
       for _ in 0..9 { model.act(edit rng) }
-      model.compare(Who.all[rng.below(6)])
+      reader = Who.all[rng.below(6)]
+      model.compare(edit rng, reader)
     }
 
-    for who in [Who.sue, :olga, :otto] { model.compare(who) }
+    for who in [Who.sue, :olga, :otto] { model.compare(edit rng, who) }
   })
 }
 
-data Standings is json.Json { cases: List<Standing>, next: Text? }
+data Standings is json.Json { cases: List<Standing>, next: Text?, citations_at_address: Int? }
 
 // Reads a list to its end, while the office goes on working between its pages. A case's place in it
 // is set by the deadline that it had at the first page, or that it's cited with after that.
-fn Model.page_while_busy(edit self, edit rng: random.Rng, who: Who, show: Str) {
+fn Model.page_while_busy(edit self, edit rng: random.Rng, who: Who, show: Str, building: Int?) {
   first_deadlines = Map.of(@cases, case => (case.id, case.deadline()))
   var always_listed = @cases.map(case => case.id), shown = List<Text>(), from = ""
   var places = List<(Date, Text)>()
   loop {
-    listed_now = @list(who, show)
+    listed_now = @list(who, show, building)
     always_listed.retain(id => listed_now.any(case => case.id == id))
 
     limit = 1 + rng.below(2)
-    reply = @clients[Int(who)].get("/cases?show={show}&limit={limit}&from={from}")
+    path = if building is some(at) {
+      list_path(show, type_address(edit rng, at))
+    } else {
+      list_path(show, none)
+    }
+
+    reply = @clients[Int(who)].get("{path}&limit={limit}&from={from}")
     page = json.decode<Standings>(reply.body)
+    expect page.citations_at_address == building.map(at => @citations(who, at))
     expect page.cases.size == limit or (page.cases.size < limit and page.next is none)
     for case in page.cases {
       expect listed_now.has(case) and not shown.has(case.id)
@@ -2225,7 +2263,7 @@ test "whatever happens between its pages, a list has each case once and in order
     var model = Model(0s)
     for _ in 0..8 {
       model.set_terms(rng.below(4), 30, 30)
-      model.add_case(:ian, if rng.below(4) == 0 { :otto } else { :olga })
+      model.add_case(edit rng, :ian, if rng.below(4) == 0 { :otto } else { :olga })
     }
 
     wait(day * rng.below(12))
@@ -2233,7 +2271,14 @@ test "whatever happens between its pages, a list has each case once and in order
     for _ in 0..3 { model.send(:olga, rng.below(8), :appeal) }
     for _ in 0..2 { model.send(:sam, rng.below(8), :withdraw) }
     for show in list_names {
-      model.page_while_busy(edit rng, if rng.below(2) == 0 { :sue } else { :olga }, show)
+      for building in [some(rng.below(buildings.size)), none] {
+        model.page_while_busy(
+          edit rng,
+          if rng.below(2) == 0 { :sue } else { :olga },
+          show,
+          building,
+        )
+      }
     }
   })
 }
