@@ -1599,6 +1599,75 @@ test "appeals are won, lost, given up, made too late and decided late" with scen
   })
 }
 
+// ## A day of looking up addresses
+//
+// These are the office's own examples too.
+
+fn expect_found(page: Reply, cases: [Text], number: Int) {
+  expect page.status() == 200 and paths_in(page) == cases
+  expect page.int_at("citations_at_address") == number and page.json_at("next") == "null"
+}
+
+test "a building's record is looked up as it's cited, repaired, appealed and extended"
+    with scenarios {
+  with_stopped_server(() => {
+    start(["TIME_ZONE=UTC"])
+    (office, sam) = (open_office(), add_person("sam", "supervisor"))
+    Office { ian, sue, olga, otto } = office
+    for (name, days) in [("serious", 40), ("minor", 90)] {
+      expect administrator().put("/severities/{name}", terms(days, 20)).status() == 200
+    }
+
+    a = office.case_at("1 Elm St", "olga", "minor")
+    (b, c) = (office.case_at(" 1  ELM st "), office.case_at("1 Elm Street"))
+    for client in [sue, olga] {
+      for query in ["1%20elm%20st", "1%09Elm%20St%20"] {
+        page = client.get("/cases?address={query}")
+        expect_found(page, [b, a], 2)
+        expect page.text_at("cases.0.address") == " 1  ELM st "
+      }
+
+      expect_found(look_up(client, "1 Elm Street"), [c], 1)
+      for typed in ["1 Elm", "1 Elm St."] { expect_found(look_up(client, typed), [], 0) }
+    }
+
+    for query in ["", "%20", "a".repeat(301)] {
+      expect sue.get("/cases?address={query}").status() == 400
+    }
+
+    expect_found(look_up(sue, "a".repeat(300)), [], 0)
+    everything = sue.get("/cases")
+    expect paths_in(everything) == [b, c, a] and not everything.contains("citations_at_address")
+
+    expect upload(olga, b).status() == 201 and verify(ian, b).status() == 201
+    expect_found(look_up(sue, "1 Elm St", "show=open"), [a], 2)
+    expect_found(look_up(sue, "1 Elm St", "show=certified"), [b], 2)
+    expect_found(look_up(sue, "1 Elm St", "show=overdue"), [], 2)
+
+    d = office.case_at("1 ELM ST", "olga", "serious")
+    expect appeal(olga, d).status() == 201
+    expect_found(look_up(olga, "1 Elm St", "show=all"), [b, d, a], 3)
+    expect_found(look_up(olga, "1 Elm St", "show=appealed"), [d], 3)
+    expect withdraw(sam, d).status() == 201
+    expect_found(look_up(olga, "1 Elm St", "show=all"), [b, d, a], 2)
+    expect_found(look_up(olga, "1 Elm St", "show=withdrawn"), [d], 2)
+
+    (e, f) = (office.case_at("9 Oak Ave"), office.case_at("9 oak ave", "otto", "serious"))
+    first = look_up(sue, "9 Oak Ave", "limit=1")
+    expect paths_in(first) == [e] and first.int_at("citations_at_address") == 2
+    expect extend(ian, e, 15).text_at("deadline") == "2027-02-20"
+    expect otto.get(f).text_at("deadline") == "2027-02-15"
+    from = "from={first.text_at("next")}"
+    expect_found(look_up(sue, "9 OAK AVE", from), [f], 2)
+    expect_found(look_up(sue, "1 Elm St", from), [b, d, a], 2)
+
+    power_loss()
+    start(["TIME_ZONE=UTC"])
+    expect_found(look_up(sue, "9 Oak Ave"), [f, e], 2)
+    expect_found(look_up(sue, "9 Oak Ave", from), [f], 2)
+  })
+}
+
 // ## Older data
 
 // The last release without appeals saved these files on 2027-01-06, and they're unchanged but for
@@ -1653,6 +1722,35 @@ test "data from before appeals reads as it did, and has 30 days to appeal" with 
       start([])
       expect events_of(olga, open) == ["cited", "appealed", "withdrawn"]
       expect lists_with(sue, open) == ["all", "withdrawn"]
+    },
+  )
+}
+
+// The last release that ignored `address` saved these files on 2027-01-06, and they too have only
+// lost their padding. They have two cases of Olga's: one open, and one withdrawn.
+const files_before_addresses = embed "../test/before_addresses/"
+
+test "cases from before addresses could be looked up are found and counted" with scenarios {
+  environment = ["ADMIN_TOKEN={administrator_token}", "TIME_ZONE=UTC"]
+  scenarios.run(
+    main,
+    settings: environment.map(it => it[..]),
+    files: files_before_addresses,
+    () => {
+      (open, withdrawn) = ("066463f436a9f861126c0e780d120131", "066463f436d8d8788006a62734094ab2")
+      for id in ["sue", "olga"] {
+        client = as_user(id).with_login(administrator().post("/people/{id}/token", ""))
+        page = look_up(client, "5 ash rd")
+        expect_found(page, ["/cases/{open}", "/cases/{withdrawn}"], 1)
+        expect page.text_at("cases.0.address") == "5 Ash Rd"
+        expect page.text_at("cases.1.address") == "5 ASH RD"
+
+        // That release gave Sue this `next`, which still leads to her second page.
+        if id == "sue" {
+          expect paths_in(client.get("/cases?from=.all..2027-02-05.{open}"))
+            == ["/cases/{withdrawn}"]
+        }
+      }
     },
   )
 }

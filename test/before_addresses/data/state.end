@@ -1,0 +1,2 @@
+
+4207910618 4089 12 2 2616
