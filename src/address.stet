@@ -17,7 +17,7 @@ pub fn key(typed: Str) -> Text {
   plain
 }
 
-// These are the characters of a blank text, which no Address is, so no Address has an empty key.
+// These are the characters that `is_blank` goes by, as when an Address is refused.
 fn is_white_space(c: Char) -> Bool {
   c.is_space() or c is '\u{200b}'..='\u{200d}' | '\u{2060}' | '\u{feff}'
 }

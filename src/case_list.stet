@@ -11,7 +11,7 @@ import ./listing { Selection }
 import ./paging { PageSize }
 import ./state { State }
 import ./views { CaseView }
-import ./violation { Address }
+import ./violation { Address, Status }
 
 // `citations_at_address` is left out unless an address was asked for, and is never null.
 pub data CasesPage { cases: List<CaseView>, next: Text?, citations_at_address: Int?? }
@@ -37,23 +37,21 @@ pub fn page(
   today: Date,
 ) -> CasesPage {
   owner_id = viewer.listed_owner()
-  address_key = at_address.map(typed => address.key(typed)) else listing.every_address
-  list_name = name_of_list(owner_id, address_key, selection)
-  cursor = parse_cursor(list_name, from) else first_cursor(state, owner_id)
+  address_key = at_address.map(typed => address.key(typed))
+  list_name = name_of_list(owner_id, selection, address_key)
+  cursor = parse_cursor(list_name, from)
+    else Cursor { since: latest_extension(state, owner_id), last: none }
 
-  citations_at_address = at_address.map(_ => some(count_citations(state, owner_id, address_key)))
+  building = address_key.map(key => cases_at(state, owner_id, key))
+  citations_at_address = building.map(filed => some(filed.count(case => not case.is_withdrawn)))
+  places = match building {
+    some(filed) => places_in_building(state, viewer, filed, cursor)
+    // One more than fits shows whether there's another page.
+    none => next_places(state, viewer, selection, cursor, limit + 1, today)
+  }
+
   var cases = List<CaseView>(), bytes = 0, next = ""
-
-  // One more than fits shows whether there's another page.
-  for (deadline, id) in next_places(
-    state,
-    viewer,
-    address_key,
-    selection,
-    cursor,
-    limit + 1,
-    today,
-  ) {
+  for (deadline, id) in places {
     case = access.case(state, viewer, id)
     if not selection.includes(case, today) { continue }
     if cases.size == limit or bytes >= full_page_bytes {
@@ -69,19 +67,10 @@ pub fn page(
   CasesPage { cases, next: none, citations_at_address }
 }
 
-// A withdrawn case was the office's mistake, so it doesn't count. Like a list, this covers only an
-// owner's own cases, or they could tell that another's exist.
-fn count_citations(state: State, owner_id: Str, address_key: Str) -> Int {
-  all = state.cases.all_by(it => it.listed).under((owner_id, address_key, Selection.all.name))
-  withdrawn =
-    state.cases.all_by(it => it.listed).under((owner_id, address_key, Selection.withdrawn.name))
-  all.count() - withdrawn.count()
-}
-
 // This begins a `next`. An address is in hex, so that it has no dot and is safe in a URL.
-fn name_of_list(owner_id: Str, address_key: Str, selection: Selection) -> Text {
+fn name_of_list(owner_id: Str, selection: Selection, address_key: Str?) -> Text {
   name = "{owner_id}.{selection.name}"
-  if address_key == listing.every_address { name } else { "{name}-{codec.hex(address_key)}" }
+  if address_key is some(key) { "{name}-{codec.hex(key)}" } else { name }
 }
 
 // Returns none unless this is a `next` from the same list.
@@ -90,35 +79,31 @@ fn parse_cursor(list_name: Str, text: Str) -> Cursor? {
   Cursor { since, last: (try Date.parse(deadline), id) }
 }
 
-fn first_cursor(state: State, owner_id: Str) -> Cursor {
+fn latest_extension(state: State, owner_id: Str) -> Text {
   latest = state.history.all_by(it => it.extensions).under(owner_id).reversed().limit(1)
-  Cursor { since: latest.map(row => row.walk_key().1).first() else "", last: none }
+  latest.map(row => row.walk_key().1).first() else ""
 }
 
 // The places that follow the cursor, in order: those of the list's next `count` cases that haven't
-// moved, and of every case at its address that has, whether or not it's in the selection.
+// moved, and of every case that has, whether or not it's in this list.
 fn next_places(
   state: State,
   viewer: Viewer,
-  address_key: Str,
   selection: Selection,
   cursor: Cursor,
   count: Int,
   today: Date,
 ) -> List<Place> {
   (owner_id, name) = (viewer.listed_owner(), selection.name)
-  moved = deadlines_before_moving(state, viewer, address_key, cursor.since)
-  var rows = state.cases.all_by(it => it.listed).under((owner_id, address_key, name))
-  if cursor.last is some((deadline, id)) {
-    rows = rows.after((owner_id, address_key, name, deadline, id))
-  }
-
-  if selection is :overdue { rows = rows.before((owner_id, address_key, name, today)) }
+  moved = deadlines_before_moving(state, viewer, cursor.since)
+  var rows = state.cases.all_by(it => it.listed).under((owner_id, name))
+  if cursor.last is some((deadline, id)) { rows = rows.after((owner_id, name, deadline, id)) }
+  if selection is :overdue { rows = rows.before((owner_id, name, today)) }
 
   var places = List<Place>()
   for row in take rows {
     if places.size == count { break }
-    (_, _, _, deadline, id) = row.walk_key()
+    (_, _, deadline, id) = row.walk_key()
     if not moved.has(id) { places.push((deadline, id)) }
   }
 
@@ -131,42 +116,62 @@ fn next_places(
   places
 }
 
-// For each of the viewer's cases at this address that was extended after `since`, the deadline that
-// it had before.
-fn deadlines_before_moving(
-  state: State,
-  viewer: Viewer,
-  address_key: Str,
-  since: Str,
-) -> Map<Text, Date> {
+// For each of the viewer's cases that was extended after `since`, the deadline that it had before.
+fn deadlines_before_moving(state: State, viewer: Viewer, since: Str) -> Map<Text, Date> {
+  owner_id = viewer.listed_owner()
   var deadlines = Map<Text, Date>()
-  for entry_key in extensions_after(state, viewer.listed_owner(), address_key, since) {
-    (case_id, _) = entry_key
-    stored = state.history.get(entry_key) else panic("an index has only rows that exist")
-    some(:extended(days, _, deadline)) = access.read_row(viewer, stored)?.event
-      else panic("these indexes have only extensions, under those who may read them")
+  for row in state.history.all_by(it => it.extensions).under(owner_id).after((owner_id, since)) {
+    (case_id, _) = row.key()
+    some(:extended(days, _, deadline)) = access.read_row(viewer, row.value())?.event
+      else panic("this index has only extensions, under those who may read them")
     _ = deadlines.get_or_insert(case_id, violation.days_after(deadline, -days))
   }
 
   deadlines
 }
 
-// Where the history has the extensions that came after `since`, with each case's earliest first.
-fn extensions_after(
-  state: State,
-  owner_id: Str,
-  address_key: Str,
-  since: Str,
-) -> List<(Text, Int)> {
-  everywhere = state.history.all_by(it => it.extensions).under(owner_id).after((owner_id, since))
-  if address_key == listing.every_address { return everywhere.keys() }
-  if everywhere.count() == 0 { return [] }
+// What the index has of a case at an address.
+data Filed { id: Text, deadline: Date, is_withdrawn: Bool }
 
-  // A history entry has no address. Going by the building's cases takes no longer however many
-  // others were extended.
-  case_ids =
-    state.cases.all_by(it => it.listed).under((owner_id, address_key, Selection.all.name)).keys()
-  case_ids.flat_map(id => {
-    state.history.all_by(it => it.case_extensions).under(id).after((id, since)).keys()
+// An owner gets only their own cases, or the count would tell them that another's exist.
+fn cases_at(state: State, owner_id: Str, address_key: Str) -> List<Filed> {
+  var rows = state.cases.all_by(it => it.at_address).under(address_key)
+  if owner_id != listing.every_owner { rows = rows.under((address_key, owner_id)) }
+  rows.map(row => {
+    (_, _, status, deadline) = row.walk_key()
+    Filed { id: row.key(), deadline, is_withdrawn: status == Status.withdrawn.name }
   })
+}
+
+// The places that follow the cursor, in order, whether or not their cases are in this list. It
+// reads only these cases' histories, so it takes no longer however many others were extended.
+fn places_in_building(
+  state: State,
+  viewer: Viewer,
+  building: [Filed],
+  cursor: Cursor,
+) -> List<Place> {
+  has_any_moved = latest_extension(state, viewer.listed_owner()) != cursor.since
+  var places = List<Place>()
+  for case in building {
+    days = if has_any_moved { days_added(state, viewer, case.id, cursor.since) } else { 0 }
+    place: Place = (violation.days_after(case.deadline, -days), case.id)
+    if cursor.last is not some(last) or place > last { places.push(place) }
+  }
+
+  places.sort()
+  places
+}
+
+// How far this case's deadline has been extended after `since`.
+fn days_added(state: State, viewer: Viewer, case_id: Str, since: Str) -> Int {
+  var total = 0
+  for row in state.history.all().under(case_id).reversed() {
+    entry =
+      access.read_row(viewer, row.value()) else panic("whoever lists a case may read its history")
+    if entry.id is not some(id) or id <= since { break }
+    if entry.event is :extended(days, _, _) { total += days }
+  }
+
+  total
 }

@@ -1,5 +1,5 @@
-// The indexes by which case_list.stet lists cases, earliest deadline first. Every list is one range
-// of them, so it doesn't have to scan the office's other cases.
+// The indexes by which case_list.stet lists cases, earliest deadline first. Every list is drawn
+// from one range of them, so it doesn't have to scan the office's other cases.
 import time { Date }
 import server/private_rows { Private }
 import server/store
@@ -26,40 +26,34 @@ pub fn Selection.includes(self, case: Case, today: Date) -> Bool {
 // In place of an owner's id, this stands for all of them. No id is empty.
 pub const every_owner = ""
 
-// In place of an `address.key`, this stands for all of them. No Address has an empty key.
-pub const every_address = ""
-
-// A key is an owner, an `address.key`, a Selection's name, the deadline and the case's id.
-pub data CaseIndexes { listed: store.Index<(Text, Text, Text, Date, Text)> }
+pub data CaseIndexes {
+  // A key is an owner, a Selection's name, the deadline and the case's id.
+  listed: store.Index<(Text, Text, Date, Text)>,
+  // A key is an `address.key`, the owner, the Status's name and the deadline. A building has few
+  // cases, so each has just one key, which takes far less memory than one for every list.
+  at_address: store.Index<(Text, Text, Text, Date)>,
+}
 
 pub CaseIndexes is store.Indexes<Text, Private<Case>> {
   fn add_keys(edit self, id: Text, stored: Private<Case>) {
     case = stored.read_for_index(@listed)
     (deadline, selections) = (case.deadline, selections_of(case))
-    own_address = address.key(case.citation.address)
     for owner_id in [stored.owner[..], every_owner] {
-      for address_key in [own_address[..], every_address] {
-        for selection in selections {
-          @listed.add((owner_id, address_key, selection.name, deadline, id))
-        }
-      }
+      for selection in selections { @listed.add((owner_id, selection.name, deadline, id)) }
     }
+
+    @at_address.add((address.key(case.citation.address), stored.owner, case.status.name, deadline))
   }
 }
 
-// Finds extensions in the order that they were granted. A key is an owner, or in `case_extensions`
-// a case's id, and then the entry's id.
-pub data HistoryIndexes {
-  extensions: store.Index<(Text, Text)>,
-  case_extensions: store.Index<(Text, Text)>,
-}
+// Finds extensions in the order that they were granted. A key is an owner and the entry's id.
+pub data HistoryIndexes { extensions: store.Index<(Text, Text)> }
 
 pub HistoryIndexes is store.Indexes<(Text, Int), Private<Entry>> {
-  fn add_keys(edit self, key: (Text, Int), stored: Private<Entry>) {
+  fn add_keys(edit self, _key: (Text, Int), stored: Private<Entry>) {
     entry = stored.read_for_index(@extensions)
     (:extended(_, _, _), some(id)) = (entry.event, entry.id) else return
     for owner_id in [stored.owner[..], every_owner] { @extensions.add((owner_id, id)) }
-    @case_extensions.add((key.0, id))
   }
 }
 
