@@ -3,12 +3,24 @@
 // What every way of typing this address has in common: its words, with one space between them and
 // with A to Z in lower case. Cases are filed and found by this, but it's never shown.
 pub fn key(typed: Str) -> Text {
+  claim utf8_chars(result) == normalized(utf8_chars(typed))
+
   var plain = "", has_gap = false
-  for c in typed.chars {
+  chars = typed.char_list()
+  spec codes = utf8_chars(typed)
+  for at, c in chars {
+    invariant squeezed(codes[..at]) == utf8_chars(plain) + if has_gap { [32] } else { [] }
+    invariant utf8_chars(plain).last() != 32
+    invariant if has_gap { not plain.is_empty() }
+
+    prove codes[at] == Int(u32(c))
+    prove codes[..at + 1][..at] == codes[..at]
     if is_white_space(c) {
       has_gap = not plain.is_empty()
     } else {
+      proof utf8_push(plain, 32)
       if has_gap { plain.push(' ') }
+      proof utf8_push(plain, Int(u32(c.lower_ascii())))
       plain.push_char(c.lower_ascii())
       has_gap = false
     }
@@ -19,5 +31,79 @@ pub fn key(typed: Str) -> Text {
 
 // These are the characters that `is_blank` goes by, as when an Address is refused.
 fn is_white_space(c: Char) -> Bool {
+  claim result == is_blank_char(Int(u32(c)))
+
   c.is_space() or c is '\u{200b}'..='\u{200d}' | '\u{2060}' | '\u{feff}'
+}
+
+// The office's rule, on code points. It drops white space from both ends, makes each other run of
+// it one space, and treats A to Z as a to z.
+pub spec fn normalized(codes: [Int]) -> [Int] {
+  text = squeezed(codes)
+  if text.last() == 32 { text[..text.size - 1] } else { text }
+}
+
+// The same, but for one space that may be left at the end.
+spec fn squeezed(codes: [Int]) -> [Int] {
+  last = codes.last() else return []
+  before = squeezed(codes[..codes.size - 1])
+  if not is_blank_char(last) {
+    return before + [if 'A' <= last <= 'Z' { last + 32 } else { last }]
+  }
+
+  if before.size == 0 or before.last() == 32 { before } else { before + [32] }
+}
+
+// Retyping a letter as a capital, anywhere, doesn't change an address.
+pub proof fn capitals_are_ignored(before: [Int], capital: Int, after: [Int]) {
+  require 'A' <= capital <= 'Z'
+  claim normalized(before + [capital] + after) == normalized(before + [capital + 32] + after)
+
+  same_start(before + [capital], before + [capital + 32], after)
+}
+
+// Nor does typing any white space in place of a space, or at either end.
+pub proof fn spacing_is_ignored(before: [Int], gap: [Int], after: [Int]) {
+  require gap.size > 0 and every code in gap { is_blank_char(code) }
+  claim normalized(before + gap + after) == normalized(before + [32] + after)
+  claim normalized(gap + after) == normalized(after)
+  claim normalized(before + gap) == normalized(before)
+
+  one_space(before, gap)
+  one_space([], gap)
+  same_start(before + gap, before + [32], after)
+  same_start(gap, [], after)
+}
+
+proof fn one_space(before: [Int], gap: [Int]) {
+  require gap.size > 0 and every code in gap { is_blank_char(code) }
+  claim squeezed(before + gap) == squeezed(before + [32])
+
+  if gap.size > 1 { one_space(before, gap[..gap.size - 1]) }
+}
+
+proof fn same_start(a: [Int], b: [Int], rest: [Int]) {
+  require squeezed(a) == squeezed(b)
+  claim squeezed(a + rest) == squeezed(b + rest)
+
+  if rest.size > 0 { same_start(a, b, rest[..rest.size - 1]) }
+}
+
+// Two buildings aren't confused: nothing but white space is dropped, and only A to Z are changed.
+pub proof fn nothing_else_is_lost(codes: [Int]) {
+  claim normalized(codes).filter(code => code != 32)
+    == codes
+      .filter(code => not is_blank_char(code))
+      .map(code => if 'A' <= code <= 'Z' { code + 32 } else { code })
+
+  keeps_letters(codes)
+}
+
+proof fn keeps_letters(codes: [Int]) {
+  claim squeezed(codes).filter(code => code != 32)
+    == codes
+      .filter(code => not is_blank_char(code))
+      .map(code => if 'A' <= code <= 'Z' { code + 32 } else { code })
+
+  if codes.size > 0 { keeps_letters(codes[..codes.size - 1]) }
 }
