@@ -58,8 +58,6 @@ spec fn squeezed(codes: [Int]) -> [Int] {
 pub proof fn capitals_are_ignored(before: [Int], capital: Int, after: [Int]) {
   require 'A' <= capital <= 'Z'
   claim normalized(before + [capital] + after) == normalized(before + [capital + 32] + after)
-
-  same_start(before + [capital], before + [capital + 32], after)
 }
 
 // Nor does typing any white space in place of a space, or at either end.
@@ -69,7 +67,6 @@ pub proof fn spacing_is_ignored(before: [Int], gap: [Int], after: [Int]) {
   claim normalized(gap + after) == normalized(after)
   claim normalized(before + gap) == normalized(before)
 
-  one_space(before, gap)
   one_space([], gap)
   same_start(before + gap, before + [32], after)
   same_start(gap, [], after)
