@@ -19,6 +19,7 @@ data Case is Json {
   appeal_by: Date,
 }
 
+data CasesPage is Json { cases: List<Case>, next: Text?, citations_at_address: Int }
 data Certificate is Json { description: Text, verified_by: Text }
 
 const administrator_token = "a-token-for-this-script-alone"
@@ -122,6 +123,15 @@ fn main() {
       or withdrawn.status != "withdrawn"
       or time.days_between(case.cited_on, case.appeal_by) != most_days {
     panic("an appeal or the withdrawal is lost")
+  }
+
+  // The longest address makes the longest cursor too.
+  address = "🏠".repeat(longest_address)
+  first = owner.get_json<CasesPage>("/cases?address={address}&limit=1")
+  from = first.next else panic("there's no second page")
+  second = owner.get_json<CasesPage>("/cases?address={address}&from={from}")
+  if first.cases + second.cases != [withdrawn, case] or second.citations_at_address != 1 {
+    panic("the address's cases are wrong")
   }
 
   if exec.stop(server, :term, 10s) is not :exited(0) { panic("the server didn't stop cleanly") }
