@@ -44,7 +44,7 @@ A new service has no severities and no people. The administrator enters both, wi
 
 All data is held in memory, as well as being saved in `DATA`. No case is ever removed, so it only grows.
 
-**100,000 ordinary cases took about 210 MiB,** measured as the process's peak resident memory, and 320 MiB of disk. Each had an extension, a repair and a certificate, with an address of 40 characters and four texts of 200, and there were 1,000 owners. Longer texts take more, and a write that has an `Idempotency-Key` takes about 1 KB more for a day.
+**100,000 ordinary cases took about 235 MiB,** measured as the process's peak resident memory, and 320 MiB of disk. Each had an extension, a repair and a certificate, with an address of 40 characters and four texts of 200, and there were 1,000 owners. Longer texts take more, and a write that has an `Idempotency-Key` takes about 1 KB more for a day. About 16 MiB of that is the index of addresses, which older data gains as it opens.
 
 The limit is the setting `STET_MEMORY`, or else the container's or the machine's memory. Make it at least twice what the data takes, such as `STET_MEMORY=512M` for those cases. The log warns once half is used, and memory runs out at three quarters: `256M` held about 93,000 of them.
 
@@ -57,7 +57,7 @@ The limit is the setting `STET_MEMORY`, or else the container's or the machine's
 | Route | Who | Body, or what it shows |
 |-|-|-|
 | `POST /cases` | inspectors | `owner_id`, `address`, `description`, `severity` |
-| `GET /cases` | staff see all, and owners their own | Earliest deadline first. `?show=` is `all`, `open`, `awaiting_reinspection`, `certified`, `withdrawn`, `appealed` (pending) or `overdue` |
+| `GET /cases` | staff see all, and owners their own | Earliest deadline first. `?show=` is `all`, `open`, `awaiting_reinspection`, `certified`, `withdrawn`, `appealed` (pending) or `overdue`. `?address=` keeps to one building, as below |
 | `GET /cases/:id` | staff, its owner | Includes `status`, `deadline`, `is_overdue`, `days_overdue`, `extension_days_left`, `repair_count`, `appeal_by` and `appeal`, which is `none`, `pending`, `retracted`, `denied` or `granted` |
 | `GET /cases/:id/history` | staff, its owner | Every step, with its reason, account, findings or grounds |
 | `GET /cases/:id/certificate` | staff, its owner | 404 until a repair is verified |
@@ -80,6 +80,16 @@ The limit is the setting `STET_MEMORY`, or else the container's or the machine's
 
 Cases, history and people come in pages: pass a reply's `next` as `?from=`, and `?limit=` up to 200. To retry a write safely, send it with an `Idempotency-Key` header, and retry within a day. A token is never sent twice, so a retry of a write that issued one gets 409 `already_done`. A refusal looks like `{"error":"past_cap","message":"…"}`. A step can be refused with 403 `not_allowed` or `not_independent`, or 409 `past_cap`, `repair_pending`, `repair_not_pending`, `already_appealed`, `appeal_too_late`, `appeal_pending`, `appeal_not_pending`, `already_certified` or `already_withdrawn`.
 
+## Looking up a building
+
+`GET /cases?address=1%20Elm%20St` lists only the cases at that address, with any `show`, and in the usual order and pages. Each case shows its address just as it was cited. An `address` that's empty, all white space or over 300 characters as sent gets 400.
+
+**Only capitals and spacing are ignored.** Two addresses are the same if they're equal after dropping white space from both ends, making each other run of it one space, and treating A to Z as a to z. Nothing else is guessed, so `1 Elm St` isn't `1 Elm Street`, `1 Elm St.` or `1 Elm`, and `É` isn't `é`. A building that was cited under two such spellings has two separate records.
+
+The reply also has `citations_at_address`, which counts the cases there that aren't withdrawn, whatever `show`, `from` and `limit` are. **An owner's count has only their own cases,** like their list, so it can be lower than the staff's.
+
+A lookup's time grows with that building's cases, and not with the office's others. One with three cases took under 1 ms beside 100,000 others, and one with 100,000 of its own took about 0.2 s a page.
+
 ## What's proved, and what's tested
 
 **Proved for every route,** including any that's added later, taking the server library's storage on trust. These rules go by who is signed in, and it's only tested that a token signs in the right person, and that nobody else's is the administrator's.
@@ -92,7 +102,7 @@ Cases, history and people come in pages: pass a reply's `next` as `?from=`, and 
 - An appeal stays pending until its owner retracts it or a supervisor who didn't cite the case decides it, and how it ended never changes. No case closes with one pending, and one is only granted by withdrawing the case.
 - Only its owner uploads a case's repair, and nothing that an owner does closes a case or moves its deadline.
 - A citation or a certificate is dated the day that it's saved, by the office's calendar. That calendar's zone is the one that was read from `TIME_ZONE`, with no default. Looking up the zone by its name, and working out the date there, are only tested.
-- A route can open a stored case or its history only for staff or for that case's owner. That doesn't cover the lists' indexes, where any route could see whose cases there are, with their statuses and deadlines.
+- A route can open a stored case or its history only for staff or for that case's owner. That doesn't cover the lists' indexes, where any route could see whose cases there are, with their addresses, statuses and deadlines.
 - No case is removed, each change to one adds exactly one entry to its history, and history is never rewritten.
 - A history entry names the person who made the change, and its time. Its kind, days, deadline and repair number agree with what happened to the case.
 - Only the administrator changes the table or the people.
@@ -107,8 +117,9 @@ The rules on changes are also checked as each change is saved. They don't look a
 | Until it's certified or withdrawn, a case accepts every extension that fits, an upload whenever it's open, every rejection of its waiting repair, and every independent verification of it while no appeal is pending. It also accepts a first appeal that's in time, a retraction or an independent denial of a pending one, and every independent withdrawal | That the routes let the right people through to it, and which refusal a step gets |
 | What's shown of a case, a history entry or a certificate is what's stored. A case's days left, latest deadline, last day to appeal and days overdue are right for the date that it's shown on | That a route shows the case that was asked for, on the office's date, and the JSON that's sent |
 | Which lists a case belongs in: `all`, its own status, `appealed` if its appeal is pending, and `overdue` if it's past its deadline and neither certified nor withdrawn. Whose cases a reader's lists are for: everyone's for staff, and an owner's own | That the lists follow those rules: filing a case in them, and reading them back in order, by the office's date, with none missing or repeated, even if cases change between pages |
-| For anyone but staff, the reply to a GET of a case or a certificate is the same whether or not another owner's case exists, even if it's a refusal. So is the reply to a GET of that case's history, and the lookup that begins each step | That lists, the reader's own histories and the rest of a step give nothing away, and that each handler passes on the real caller. Timing is neither proved nor tested |
+| The form by which addresses are compared follows the rule above, for every text. Capitals from A to Z and spacing don't change it, and it keeps every other character | That a lookup finds and counts just the reader's cases whose address has that form, so that two ways of typing it get the same reply |
+| For anyone but staff, the reply to a GET of a case or a certificate is the same whether or not another owner's case exists, even if it's a refusal. So is the reply to a GET of that case's history, and the lookup that begins each step | That lists, their counts, the reader's own histories and the rest of a step give nothing away, and that each handler passes on the real caller. Timing is neither proved nor tested |
 
-**Only tested,** as well: who may list the people, what the routes for people and severities save and show, the limits on input, that older data opens as it was, that a start that's refused for its settings leaves the data alone, and that acknowledged writes survive crashes, retries and races. One test runs random sequences of requests, waits and power failures on the server and on a plain model of the office, and compares the refusals, lists, cases, histories and certificates.
+**Only tested,** as well: who may list the people, what the routes for people and severities save and show, the limits on input, that older data opens as it was, that a start that's refused for its settings leaves the data alone, and that acknowledged writes survive crashes, retries and races. One test runs random sequences of requests, waits and power failures on the server and on a plain model of the office, and compares the refusals, lists, counts, cases, histories and certificates.
 
 To read the code, start with src/violation.stet (a case), src/state.stet (the rules on every change) and src/access.stet (who may do what). src/privacy.stet has the proofs about other owners' cases. NOTES.md has the open questions and the smaller rules.
