@@ -84,7 +84,7 @@ Cases, history and people come in pages: pass a reply's `next` as `?from=`, and 
 
 `GET /cases?address=1%20Elm%20St` lists only the cases at that address, with any `show`, and in the usual order and pages. Each case shows its address just as it was cited. An `address` that's empty, all white space or over 300 characters as sent gets 400.
 
-**Only capitals and spacing are ignored.** Two addresses are the same if they're equal after dropping white space from both ends, making each other run of it one space, and treating A to Z as a to z. Nothing else is guessed, so `1 Elm St` isn't `1 Elm Street`, `1 Elm St.` or `1 Elm`, and `É` isn't `é`. A building that was cited under two such spellings has two separate records.
+**Only capitals and spacing are ignored.** Two addresses are the same if they're equal after dropping white space from both ends, making each other run of it one space, and treating A to Z as a to z. White space includes tabs, line breaks, and no-break and zero-width spaces. Nothing else is guessed, so `1 Elm St` isn't `1 Elm Street`, `1 Elm St.` or `1 Elm`, and `É` isn't `é`. A building that was cited under two such spellings has two separate records.
 
 The reply also has `citations_at_address`, which counts the cases there that aren't withdrawn, whatever `show`, `from` and `limit` are. **An owner's count has only their own cases,** like their list, so it can be lower than the staff's.
 
@@ -92,7 +92,7 @@ A lookup's time grows with that building's cases, and not with the office's othe
 
 ## What's proved, and what's tested
 
-**Proved for every route,** including any that's added later, taking the server library's storage on trust. These rules go by who is signed in, and it's only tested that a token signs in the right person, and that nobody else's is the administrator's.
+**Proved for every route,** including any that's added later, taking the server library's storage on trust. These rules go by the account that's signed in. It's only tested that a token signs in the right account, and that no other token acts as the administrator's. The administrator is trusted, since they can issue anyone's token or give one person two accounts.
 - Only an inspector cites. A case takes its days, its cap and its appeal days from the table as it stands, and keeps them and its owner.
 - A stored deadline is the day of the citation, plus those days, plus the extensions. No series of extensions passes the cap.
 - Only staff add an extension, in their own name, and none is ever removed.
@@ -102,23 +102,24 @@ A lookup's time grows with that building's cases, and not with the office's othe
 - An appeal stays pending until its owner retracts it or a supervisor who didn't cite the case decides it, and how it ended never changes. No case closes with one pending, and one is only granted by withdrawing the case.
 - Only its owner uploads a case's repair, and nothing that an owner does closes a case or moves its deadline.
 - A citation or a certificate is dated the day that it's saved, by the office's calendar. That calendar's zone is the one that was read from `TIME_ZONE`, with no default. Looking up the zone by its name, and working out the date there, are only tested.
-- A route can open a stored case or its history only for staff or for that case's owner. That doesn't cover the lists' indexes, where any route could see whose cases there are, with their addresses, statuses and deadlines.
 - No case is removed, each change to one adds exactly one entry to its history, and history is never rewritten.
 - A history entry names the person who made the change, and its time. Its kind, days, deadline and repair number agree with what happened to the case.
 - Only the administrator changes the table or the people.
 
 The rules on changes are also checked as each change is saved. They don't look again at rows that were saved earlier.
 
+**Only staff and its owner may see a case or its history, and that's partly proved.** Every route has to open them through one check, which is proved to admit just those people. It's only tested that each route has the real caller checked, and that none gives away what's in the lists' indexes, such as owners, addresses, statuses and deadlines. So a new route could leak a case and still pass the proofs.
+
 **Proved of today's code,** with where each proof stops:
 
 | What's proved | What's only tested |
 |-|-|
 | A citation saves the owner, address, description and severity that were sent. A step is saved on the case that was named, with the days, repair number and words that were sent | Reading those from the request |
-| Until it's certified or withdrawn, a case accepts every extension that fits, an upload whenever it's open, every rejection of its waiting repair, and every independent verification of it while no appeal is pending. It also accepts a first appeal that's in time, a retraction or an independent denial of a pending one, and every independent withdrawal | That the routes let the right people through to it, and which refusal a step gets |
+| Until it's certified or withdrawn, a case accepts every extension that fits, an upload whenever it's open, every rejection of its waiting repair, and every independent verification of it while no appeal is pending. It also accepts a first appeal that's in time, a retraction or an independent denial of a pending one, and every independent withdrawal | That the routes pass every such request on to the case, with the right person and date, and which refusal a step gets |
 | What's shown of a case, a history entry or a certificate is what's stored. A case's days left, latest deadline, last day to appeal and days overdue are right for the date that it's shown on | That a route shows the case that was asked for, on the office's date, and the JSON that's sent |
 | Which lists a case belongs in: `all`, its own status, `appealed` if its appeal is pending, and `overdue` if it's past its deadline and neither certified nor withdrawn. Whose cases a reader's lists are for: everyone's for staff, and an owner's own | That the lists follow those rules: filing a case in them, and reading them back in order, by the office's date, with none missing or repeated, even if cases change between pages |
-| The form by which addresses are compared follows the rule above, for every text. Capitals from A to Z and spacing don't change it, and it keeps every other character | That a lookup finds and counts just the reader's cases whose address has that form, so that two ways of typing it get the same reply |
-| For anyone but staff, the reply to a GET of a case or a certificate is the same whether or not another owner's case exists, even if it's a refusal. So is the reply to a GET of that case's history, and the lookup that begins each step | That lists, their counts, the reader's own histories and the rest of a step give nothing away, and that each handler passes on the real caller. Timing is neither proved nor tested |
+| The rule for comparing addresses ignores spacing and the capitals A to Z, and nothing else | That a lookup uses that rule to find and count just the reader's cases at the address, so that two ways of typing it get the same reply |
+| An owner who asks for another owner's case, history or certificate gets the same reply as if that case didn't exist. A step can't find it either, and it doesn't affect how their own cases and certificates are shown | That lists, their counts, the owner's own histories and the rest of a step give nothing away. Whether a reply's timing does is neither proved nor tested |
 
 **Only tested,** as well: who may list the people, what the routes for people and severities save and show, the limits on input, that older data opens as it was, that a start that's refused for its settings leaves the data alone, and that acknowledged writes survive crashes, retries and races. One test runs random sequences of requests, waits and power failures on the server and on a plain model of the office, and compares the refusals, lists, counts, cases, histories and certificates.
 
