@@ -88,15 +88,34 @@ fn set_hazardous(correction_days: Int, cap: Int, appeal_days: Int) -> Reply {
 
 fn set_appeal_days(days: Int) -> Reply { set_hazardous(30, 20, days) }
 
-test "a severity's appeal days are from none to ten years, and 30 if they're left out"
-    with scenarios {
+test "a severity's appeal days are from none to ten years" with scenarios {
   with_server(() => {
     for days in [0, 3_650] { expect set_appeal_days(days).int_at("appeal_days") == days }
     for days in [-1, 3_651] { expect set_appeal_days(days).status() == 400 }
     expect administrator().get("/severities").int_at("severities.0.appeal_days") == 3_650
+  })
+}
 
-    expect administrator().put("/severities/hazardous", terms(5, 5)).int_at("appeal_days") == 30
-    expect administrator().get("/severities").int_at("severities.0.appeal_days") == 30
+test "appeal days that are left out stay as they were, and a new severity gets 30" with scenarios {
+  with_stopped_server(() => {
+    start(["TIME_ZONE=UTC"])
+    (office, path) = (open_office(), "/severities/hazardous")
+    expect set_appeal_days(60).status() == 200
+    expect administrator().put(path, terms(30, 25)).int_at("appeal_days") == 60
+    expect office.olga.get("/severities").json_at("severities")
+      == `[{"name":"hazardous","correction_days":30,"extension_cap_days":25,"appeal_days":60}]`
+    first = office.new_case()
+    expect office.olga.get(first).text_at("appeal_by") == "2027-03-07"
+
+    expect set_appeal_days(0).int_at("appeal_days") == 0
+    expect administrator().put(path, terms(30, 25)).int_at("appeal_days") == 0
+    with_null = `{"correction_days":30,"extension_cap_days":25,"appeal_days":null}`
+    expect administrator().put(path, with_null).status() == 400
+
+    expect administrator().delete(path).status() == 204
+    expect administrator().put(path, terms(30, 25)).int_at("appeal_days") == 30
+    expect cite(office.ian, "olga").text_at("appeal_by") == "2027-02-05"
+    expect office.olga.get(first).text_at("appeal_by") == "2027-03-07"
   })
 }
 
@@ -1570,7 +1589,7 @@ test "appeals are won, lost, given up, made too late and decided late" with scen
 
     // A new table is for new cases.
     for days in [-1, 3_651] { expect set_appeal_days(days).status() == 400 }
-    expect administrator().put("/severities/hazardous", terms(30, 20)).int_at("appeal_days") == 30
+    expect administrator().put("/severities/hazardous", terms(30, 20)).int_at("appeal_days") == 10
     expect set_appeal_days(0).int_at("appeal_days") == 0
     f = "/cases/{cite(ivy, "otto").text_at("id")}"
     expect [d, e, f].map(case => office.sue.get(case).text_at("appeal_by"))
