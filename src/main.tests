@@ -2173,11 +2173,15 @@ fn Model.new(utc_offset: Duration) -> Model {
 
 fn Model.today(self) -> Date { time.date(Clock.now() + @utc_offset) }
 
-fn Model.set_terms(edit self, correction_days: Int, cap: Int, appeal_days: Int) {
-  expect set_hazardous(correction_days, cap, appeal_days).status() == 200
+fn Model.set_terms(edit self, correction_days: Int, cap: Int, appeal_days: Int?) {
   @correction_days = correction_days
   @cap = cap
-  @appeal_days = appeal_days
+  if appeal_days is some(days) {
+    expect set_hazardous(correction_days, cap, days).status() == 200
+    @appeal_days = days
+  } else {
+    expect administrator().put("/severities/hazardous", terms(correction_days, cap)).status() == 200
+  }
 }
 
 // Makes an inspector a supervisor, or a supervisor an inspector.
@@ -2251,9 +2255,12 @@ fn Model.citations(self, who: Who, building: Int) -> Int {
 
 data Steps is json.Json { history: List<Step> }
 
-// Expects each list, case, history and certificate that `who` asks for to be as the model has it.
+// Expects the table, and each list, case, history and certificate that `who` asks for, to be as the
+// model has it.
 fn Model.compare(self, edit rng: random.Rng, who: Who) {
   (client, today) = (@clients[Int(who)], @today())
+  expect client.get("/severities").int_at("severities.0.appeal_days") == @appeal_days
+
   building = rng.below(buildings.size)
   for show in list_names {
     expect listed(client, show) == @list(who, show).map(case => "/cases/{case.id}")
@@ -2287,7 +2294,7 @@ fn Model.act(edit self, edit rng: random.Rng) {
   supervisor = if is_blind { anyone } else { Who.all[1 + rng.below(3)] }
   owner = if is_blind { anyone } else { @cases[at].owner }
   repair = if is_blind { rng.below(3) } else { @cases[at].count("repair_uploaded") }
-  match rng.below(29) {
+  match rng.below(30) {
     0..=1 => @add_case(
       edit rng,
       staff,
@@ -2304,6 +2311,7 @@ fn Model.act(edit self, edit rng: random.Rng) {
     24..=25 => @send(supervisor, at, :deny)
     26 => @send(supervisor, at, :withdraw)
     27 => @switch_role(:ivy)
+    28 => @set_terms(rng.below(3), rng.below(5), none)
     else => {
       power_loss()
       start([])

@@ -12,7 +12,10 @@ pub fn add_routes(edit router: http.Router<Text>) {
   router.write("DELETE /severities/:name", remove)
 }
 
-data NewTerms is Json { correction_days: Days, extension_cap_days: Days, appeal_days: Days = 30 }
+data NewTerms { correction_days: Days, extension_cap_days: Days, appeal_days: Days? }
+
+// `appeal_days` may be left out, but a null gets 400.
+NewTerms is Json { null_is_none = false }
 
 data SeverityView is Json {
   name: Text,
@@ -40,10 +43,23 @@ fn list(_: SignedIn<Text>, request: Request) -> SeverityList {
 
 fn set(caller: Staff<Text>, request: Request, name: SeverityName, new: NewTerms) -> Response {
   database.write(request, caller, (state, _) => {
+    // The table takes the numbers that were sent, and no number that wasn't sent changes.
+    claim if succeeds {
+      state.severities.differs_only_at(old state.severities, name)
+        and state.severities.row(name) is some(saved)
+        and saved.correction_days == new.correction_days
+        and saved.extension_cap_days == new.extension_cap_days
+        and match (new.appeal_days, (old state.severities).row(name)) {
+          (some(sent), _) => saved.appeal_days == sent
+          (none, some(earlier)) => saved.appeal_days == earlier.appeal_days
+          (none, none) => saved.appeal_days == 30
+        }
+    }
+
     terms = Terms {
       correction_days: new.correction_days,
       extension_cap_days: new.extension_cap_days,
-      appeal_days: new.appeal_days,
+      appeal_days: new.appeal_days else 30,
     }
 
     state.severities.put(name, terms)
