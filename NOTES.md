@@ -20,6 +20,7 @@
 13. My appeal stays pending until I retract it or a supervisor who didn't cite me decides it, and no case closes with one pending.
 14. Two ways of typing an address that differ only in the capitals A to Z and in spacing get the same cases and the same number.
 15. A case always shows its address just as it was cited.
+16. A severity's appeal days change only when the administrator sends a new number, or deletes the severity.
 
 ## Other rules
 - The port is taken before the data is opened, so a caller who connects while it loads waits. If the port can't be had, the start fails without touching the data.

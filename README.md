@@ -70,7 +70,7 @@ The limit is the setting `STET_MEMORY`, or else the container's or the machine's
 | `POST /cases/:id/appeal/denial` | a supervisor who didn't cite it | `reason` |
 | `POST /cases/:id/withdrawal` | a supervisor who neither cited nor extended it | `reason` |
 | `GET /severities` | anyone signed in | The office's table |
-| `PUT`, `DELETE /severities/:name` | the administrator | `correction_days`, `extension_cap_days`, and `appeal_days`, which becomes 30 if it's left out |
+| `PUT`, `DELETE /severities/:name` | the administrator | `correction_days`, `extension_cap_days`, and `appeal_days`. If that's left out, the severity keeps its number, and one that isn't in the table gets 30 |
 | `GET /me` | staff, owners | Who the token belongs to |
 | `GET /people` | staff, the administrator | Everyone's id, name and role |
 | `POST /people` | the administrator | `id`, `name`, `role`. The reply has the `token`, which isn't shown again |
@@ -115,6 +115,7 @@ The rules on changes are also checked as each change is saved. They don't look a
 | What's proved | What's only tested |
 |-|-|
 | A citation saves the owner, address, description and severity that were sent. A step is saved on the case that was named, with the days, repair number and words that were sent | Reading those from the request |
+| Setting a severity saves the numbers that were sent, and changes no other. Appeal days that are left out stay as they were, or are 30 for a new severity | Telling a number that's left out from one that's sent, and that the administrator's other routes leave the table alone |
 | Until it's certified or withdrawn, a case accepts every extension that fits, an upload whenever it's open, every rejection of its waiting repair, and every independent verification of it while no appeal is pending. It also accepts a first appeal that's in time, a retraction or an independent denial of a pending one, and every independent withdrawal | That the routes pass every such request on to the case, with the right person and date, and which refusal a step gets |
 | What's shown of a case, a history entry or a certificate is what's stored. A case's days left, latest deadline, last day to appeal and days overdue are right for the date that it's shown on | That a route shows the case that was asked for, on the office's date, and the JSON that's sent |
 | Which lists a case belongs in: `all`, its own status, `appealed` if its appeal is pending, and `overdue` if it's past its deadline and neither certified nor withdrawn. Whose cases a reader's lists are for: everyone's for staff, and an owner's own | That the lists follow those rules: filing a case in them, and reading them back in order, by the office's date, with none missing or repeated, even if cases change between pages |

@@ -59,7 +59,7 @@ fn set(caller: Staff<Text>, request: Request, name: SeverityName, new: NewTerms)
     terms = Terms {
       correction_days: new.correction_days,
       extension_cap_days: new.extension_cap_days,
-      appeal_days: new.appeal_days else 30,
+      appeal_days: new.appeal_days else state.severities.get(name)?.appeal_days else 30,
     }
 
     state.severities.put(name, terms)
