@@ -1687,6 +1687,62 @@ test "a building's record is looked up as it's cited, repaired, appealed and ext
   })
 }
 
+test "a pasted address is found, whatever invisible characters came with it" with scenarios {
+  with_server(() => {
+    office = open_office()
+    pasted = [
+      "\u{200e}12 Ash Rd",
+      "1\u{200b}2 Ash Rd",
+      "12 A\u{ad}sh Rd",
+      "\u{202a}12 \u{200e} ash rd\u{202c}",
+    ]
+
+    cases = List.filled_by(4, i => office.case_at(pasted[i], if i < 3 { "olga" } else { "otto" }))
+    for typed in ["12 Ash Rd", pasted[0], pasted[1], pasted[2], pasted[3]] {
+      page = look_up(office.sue, typed)
+      expect_found(page, cases, 4)
+      for i, cited in pasted { expect page.text_at("cases.{i}.address") == cited }
+      expect_found(look_up(office.olga, typed), cases[..3], 3)
+      expect_found(look_up(office.otto, typed), cases[3..], 1)
+    }
+
+    for typed in ["1 2 Ash Rd", "12\u{200b}Ash Rd", "\u{200e}"] {
+      expect_found(look_up(office.sue, typed), [], 0)
+    }
+
+    expect look_up(office.sue, "\u{200b}").status() == 400
+  })
+}
+
+test "an accent matches in either encoding, and isn't ignored" with scenarios {
+  with_server(() => {
+    office = open_office()
+    cases = [office.case_at("3 Cafe\u{301} St"), office.case_at("3 Caf\u{e9} St")]
+    for typed in ["3 Cafe\u{301} St", "3 Caf\u{e9} St", "3 CAFE\u{301} ST", "3 CAF\u{c9} ST"] {
+      expect_found(look_up(office.sue, typed), cases, 2)
+    }
+
+    _ = office.case_at("4 \u{d8}st Rd")
+    for typed in ["3 Cafe St", "4 \u{f8}st Rd"] { expect_found(look_up(office.sue, typed), [], 0) }
+  })
+}
+
+test "the longest address is read in pages, though it's three times as long when decomposed"
+    with scenarios {
+  longest = each("\u{ac01}", "\u{1d160}").repeat(300)
+  with_server(() => {
+    office = open_office()
+    cases = List.filled_by(2, _ => office.case_at(longest))
+    first = look_up(office.sue, longest, "limit=1")
+    expect paths_in(first) == cases[..1]
+    expect_found(
+      look_up(office.sue, longest, "limit=1&from={first.text_at("next")}"),
+      cases[1..],
+      2,
+    )
+  })
+}
+
 // ## Older data
 
 // The last release without appeals saved these files on 2027-01-06, and they're unchanged but for
@@ -1770,6 +1826,62 @@ test "cases from before addresses could be looked up are found and counted" with
             == ["/cases/{withdrawn}"]
         }
       }
+    },
+  )
+}
+
+// The last release that compared invisible characters saved these files on 2027-01-06, and they too
+// have only lost their padding. Olga was cited in Pacific/Kiritimati, and her last case was
+// certified after a restart in Pacific/Pago_Pago.
+const files_with_pasted_addresses = embed "../test/pasted_addresses/"
+
+// What that release showed of each case, and of its history.
+const shown_with_pasted_addresses = [
+  (
+    `{"id":"0664684e320fc09f266600be4d3ff689","owner_id":"olga","address":"\u200e12 Ash Rd","description":"The fire escape is loose.","severity":"hazardous","cited_by":"ian","cited_on":"2027-01-07","correction_days":30,"extensions":[],"extension_days_left":20,"deadline":"2027-02-06","latest_deadline":"2027-02-26","is_overdue":false,"days_overdue":0,"status":"open","repair_count":0,"appeal":"none","appeal_by":"2027-03-08"}`,
+    `{"history":[{"event":"cited","at":"2027-01-06T15:23:31.544Z","by":"ian","deadline":"2027-02-06"}],"next":null}`,
+  ),
+  (
+    `{"id":"0664684e321790fcd942cd508a3698a0","owner_id":"olga","address":"1\u200b2 Ash Rd","description":"The fire escape is loose.","severity":"hazardous","cited_by":"ian","cited_on":"2027-01-07","correction_days":30,"extensions":[],"extension_days_left":20,"deadline":"2027-02-06","latest_deadline":"2027-02-26","is_overdue":false,"days_overdue":0,"status":"open","repair_count":0,"appeal":"none","appeal_by":"2027-03-08"}`,
+    `{"history":[{"event":"cited","at":"2027-01-06T15:23:31.546Z","by":"ian","deadline":"2027-02-06"}],"next":null}`,
+  ),
+  (
+    `{"id":"0664684e321f6014299160bc6d55ebd4","owner_id":"olga","address":"\u200e","description":"The fire escape is loose.","severity":"hazardous","cited_by":"ian","cited_on":"2027-01-07","correction_days":30,"extensions":[],"extension_days_left":20,"deadline":"2027-02-06","latest_deadline":"2027-02-26","is_overdue":false,"days_overdue":0,"status":"open","repair_count":0,"appeal":"none","appeal_by":"2027-03-08"}`,
+    `{"history":[{"event":"cited","at":"2027-01-06T15:23:31.548Z","by":"ian","deadline":"2027-02-06"}],"next":null}`,
+  ),
+  (
+    `{"id":"0664684e322348b8cceb5aee46ee320e","owner_id":"olga","address":"1 Elm St","description":"The fire escape is loose.","severity":"hazardous","cited_by":"ian","cited_on":"2027-01-07","correction_days":30,"extensions":[],"extension_days_left":20,"deadline":"2027-02-06","latest_deadline":"2027-02-26","is_overdue":false,"days_overdue":0,"status":"certified","repair_count":1,"appeal":"none","appeal_by":"2027-03-08"}`,
+    `{"history":[{"event":"cited","at":"2027-01-06T15:23:31.549Z","by":"ian","deadline":"2027-02-06"},{"event":"repair_uploaded","at":"2027-01-06T15:23:31.590Z","by":"olga","repair":1,"account":"I had the bolts replaced."},{"event":"repair_verified","at":"2027-01-06T15:23:31.593Z","by":"ian","repair":1,"findings":"It's sound."}],"next":null}`,
+  ),
+]
+
+fn tree(json_text: Str) -> json.Tree { json.parse(json_text).root().tree() }
+
+test "older pasted addresses are found, and a certificate from before its citation stays as it is"
+    with scenarios {
+  environment = ["ADMIN_TOKEN={administrator_token}", "TIME_ZONE=UTC"]
+  scenarios.run(
+    main,
+    autostart: false,
+    settings: environment.map(it => it[..]),
+    files: files_with_pasted_addresses,
+    () => {
+      move_clock((time.parse("2027-01-06T16:00:00Z") else panic("that's a time")) - Clock.now())
+      start([])
+      sue = as_user("sue").with_login(administrator().post("/people/sue/token", ""))
+      cases = listed(sue, "all")
+      expect cases.size == 4
+      for i, case in cases {
+        (shown, history) = shown_with_pasted_addresses[i]
+        expect tree(sue.get(case).body) == tree(shown)
+        expect sue.get("{case}/history").body == history
+      }
+
+      expect sue.get("{cases[3]}/certificate").body
+        == `{"case_id":"0664684e322348b8cceb5aee46ee320e","owner_id":"olga","address":"1 Elm St","description":"The fire escape is loose.","severity":"hazardous","cited_on":"2027-01-07","repair":1,"verified_by":"ian","issued_on":"2027-01-06"}`
+      expect_found(look_up(sue, "12 Ash Rd"), cases[..2], 2)
+      expect_found(look_up(sue, "1 2 Ash Rd"), [], 0)
+      expect_found(look_up(sue, "\u{200e}"), [cases[2]], 1)
     },
   )
 }
