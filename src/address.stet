@@ -1,9 +1,11 @@
 // Says when two addresses are the same, since inspectors don't all type alike.
+import unicode
+import unicode/forms
 
 // What every way of typing this address has in common: its words, with one space between them and
 // with A to Z in lower case. Cases are filed and found by this, but it's never shown.
 pub fn key(typed: Str) -> Text {
-  claim utf8_chars(result) == normalized(utf8_chars(typed))
+  claim utf8_chars(result) == normalized(forms.normalize_spec(:nfd, visible(utf8_chars(typed))))
 
   var plain = "", has_gap = false
   chars = typed.char_list()
@@ -36,8 +38,13 @@ fn is_white_space(c: Char) -> Bool {
   c.is_space() or c is '\u{200b}'..='\u{200d}' | '\u{2060}' | '\u{feff}'
 }
 
-// The office's rule, on code points. It drops white space from both ends, makes each other run of
-// it one space, and treats A to Z as a to z.
+// The code points that Unicode doesn't call Default_Ignorable_Code_Point.
+pub spec fn visible(codes: [Int]) -> [Int] {
+  codes.filter(code => not unicode.is_default_ignorable_spec(code))
+}
+
+// The last part of the office's rule, on code points. It drops white space from both ends, makes
+// each other run of it one space, and treats A to Z as a to z.
 pub spec fn normalized(codes: [Int]) -> [Int] {
   text = squeezed(codes)
   if text.last() == 32 { text[..text.size - 1] } else { text }

@@ -2114,6 +2114,7 @@ data Step is json.Json {
 const buildings = [
   ["1 Elm St", " 1  ELM st ", "1\telm\u{a0}St"],
   ["1 Elm St.", "1 ELM ST.", "1 elm\nst. "],
+  ["1 \u{c9}lm St", "\u{200e}1 e\u{301}l\u{200b}m st", "1 \u{ad} \u{e9}lm St\u{202c}"],
 ]
 
 fn type_address(edit rng: random.Rng, building: Int) -> Str { buildings[building][rng.below(3)] }
