@@ -2,7 +2,6 @@
 
 ## Open questions about the spec
 - **Can a case follow a sale?** The spec doesn't say so, so a case keeps its owner.
-- **Should an owner's `citations_at_address` count other owners' cases?** It was asked for as how many times the address has been cited, but that would tell an owner that others' cases exist, against rule 5. So an owner's number counts only their own, and can be lower than the staff's.
 
 ## Rules that must always hold
 1. My deadline is the one that the office's table gave on the day I was cited, plus the extensions I was granted.
@@ -18,7 +17,7 @@
 11. A start that's refused for its settings leaves the office's data just as it was.
 12. A case ends without a certificate only when a supervisor who neither cited nor extended it withdraws it, and then it never changes.
 13. My appeal stays pending until I retract it or a supervisor who didn't cite me decides it, and no case closes with one pending.
-14. Two ways of typing an address that differ only in the capitals A to Z and in spacing get the same cases and the same number.
+14. Two ways of typing an address that differ only in invisible characters, the encoding of accents, spacing and the capitals A to Z get the same cases and the same number.
 15. A case always shows its address just as it was cited.
 16. A severity's appeal days change only when the administrator sends a new number, or deletes the severity.
 
@@ -52,4 +51,5 @@
 - A role can change between inspector and supervisor, but not to or from owner.
 - A severity's days, its cap and its appeal days are each from 0 to 3,650. Its name, like a person's id, is up to 64 lower-case letters, digits, `-` or `_`.
 - A name has up to 200 characters, an address 300, and a description, reason, account, findings or grounds 10,000. None may be empty or all white space. One made only of invisible characters that aren't white space is accepted, as a lone full stop would be.
-- White space is the same there as in comparing addresses: Unicode's spaces, tabs and line breaks, and the zero-width U+200B to U+200D, U+2060 and U+FEFF.
+- White space there is Unicode's spaces, tabs and line breaks, and the zero-width U+200B to U+200D, U+2060 and U+FEFF. An address is refused or accepted as it's sent, before it's compared with any other.
+- Addresses that are accepted, but have nothing besides invisible characters and white space, are all one building.

@@ -84,7 +84,12 @@ Cases, history and people come in pages: pass a reply's `next` as `?from=`, and 
 
 `GET /cases?address=1%20Elm%20St` lists only the cases at that address, with any `show`, and in the usual order and pages. Each case shows its address just as it was cited. An `address` that's empty, all white space or over 300 characters as sent gets 400.
 
-**Only capitals and spacing are ignored.** Two addresses are the same if they're equal after dropping white space from both ends, making each other run of it one space, and treating A to Z as a to z. White space includes tabs, line breaks, and no-break and zero-width spaces. Nothing else is guessed, so `1 Elm St` isn't `1 Elm Street`, `1 Elm St.` or `1 Elm`, and `É` isn't `é`. A building that was cited under two such spellings has two separate records.
+**Only invisible characters, the encoding of accents, spacing and the capitals A to Z are ignored.** Two addresses are the same if they're equal after these steps:
+1. Drop the characters that Unicode calls Default_Ignorable_Code_Point, such as direction marks, soft hyphens and zero-width spaces. So a zero-width space doesn't separate words.
+2. Take the canonical decomposition (NFD), which makes `é` an `e` and an accent. So `É` matches `é`, but `e` doesn't.
+3. Drop white space from both ends, make each other run of it one space, and treat A to Z as a to z. White space includes tabs, line breaks and no-break spaces.
+
+**Nothing else is guessed.** `1 Elm St` isn't `1 Elm Street`, `1 Elm St.` or `1 Elm`, `Ø` isn't `ø`, and characters that only look alike, such as a Latin and a Cyrillic `E`, are different. A building that was cited under two such spellings has two separate records.
 
 The reply also has `citations_at_address`, which counts the cases there that aren't withdrawn, whatever `show`, `from` and `limit` are. **An owner's count has only their own cases,** like their list, so it can be lower than the staff's.
 
@@ -119,7 +124,7 @@ The rules on changes are also checked as each change is saved. They don't look a
 | Until it's certified or withdrawn, a case accepts every extension that fits, an upload whenever it's open, every rejection of its waiting repair, and every independent verification of it while no appeal is pending. It also accepts a first appeal that's in time, a retraction or an independent denial of a pending one, and every independent withdrawal | That the routes pass every such request on to the case, with the right person and date, and which refusal a step gets |
 | What's shown of a case, a history entry or a certificate is what's stored. A case's days left, latest deadline, last day to appeal and days overdue are right for the date that it's shown on | That a route shows the case that was asked for, on the office's date, and the JSON that's sent |
 | Which lists a case belongs in: `all`, its own status, `appealed` if its appeal is pending, and `overdue` if it's past its deadline and neither certified nor withdrawn. Whose cases a reader's lists are for: everyone's for staff, and an owner's own | That the lists follow those rules: filing a case in them, and reading them back in order, by the office's date, with none missing or repeated, even if cases change between pages |
-| The rule for comparing addresses ignores spacing and the capitals A to Z, and nothing else | That a lookup uses that rule to find and count just the reader's cases at the address, so that two ways of typing it get the same reply |
+| The rule for comparing addresses is the three steps above, in that order, and nothing else, taking the library's Unicode tables on trust | That a lookup uses that rule to find and count just the reader's cases at the address, so that two ways of typing it get the same reply |
 | An owner who asks for another owner's case, history or certificate gets the same reply as if that case didn't exist. A step can't find it either, and it doesn't affect how their own cases and certificates are shown | That lists, their counts, the owner's own histories and the rest of a step give nothing away. Whether a reply's timing does is neither proved nor tested |
 
 **Only tested,** as well: who may list the people, what the routes for people and severities save and show, the limits on input, that older data opens as it was, that a start that's refused for its settings leaves the data alone, and that acknowledged writes survive crashes, retries and races. One test runs random sequences of requests, waits and power failures on the server and on a plain model of the office, and compares the refusals, lists, counts, cases, histories and certificates.

@@ -2,10 +2,36 @@
 import unicode
 import unicode/forms
 
-// What every way of typing this address has in common: its words, with one space between them and
-// with A to Z in lower case. Cases are filed and found by this, but it's never shown.
+// What every way of typing or pasting this address has in common, which may be nothing at all.
+// Cases are filed and found by this, but it's never shown.
 pub fn key(typed: Str) -> Text {
   claim utf8_chars(result) == normalized(forms.normalize_spec(:nfd, visible(utf8_chars(typed))))
+
+  shown = without_invisible(typed)
+  proof forms.form_matches_spec(:nfd, shown)
+  plain_words(unicode.nfd(shown))
+}
+
+fn without_invisible(typed: Str) -> Text {
+  claim utf8_chars(result) == visible(utf8_chars(typed))
+
+  var shown = ""
+  spec codes = utf8_chars(typed)
+  for at, c in typed.char_list() {
+    invariant utf8_chars(shown) == visible(codes[..at])
+
+    prove codes[at] == Int(u32(c))
+    prove codes[..at + 1] == codes[..at] + [codes[at]]
+    proof utf8_push(shown, Int(u32(c)))
+    if not unicode.is_default_ignorable(c) { shown.push_char(c) }
+  }
+
+  shown
+}
+
+// The words, with one space between them and with A to Z in lower case.
+fn plain_words(typed: Str) -> Text {
+  claim utf8_chars(result) == normalized(utf8_chars(typed))
 
   var plain = "", has_gap = false
   chars = typed.char_list()
@@ -61,7 +87,13 @@ spec fn squeezed(codes: [Int]) -> [Int] {
   if before.size == 0 or before.last() == 32 { before } else { before + [32] }
 }
 
-// Retyping a letter as a capital, anywhere, doesn't change an address.
+// An invisible character, anywhere, doesn't change an address.
+pub proof fn invisible_is_ignored(before: [Int], code: Int, after: [Int]) {
+  require unicode.is_default_ignorable_spec(code)
+  claim visible(before + [code] + after) == visible(before + after)
+}
+
+// Once it's decomposed, nor does retyping a letter as a capital.
 pub proof fn capitals_are_ignored(before: [Int], capital: Int, after: [Int]) {
   require 'A' <= capital <= 'Z'
   claim normalized(before + [capital] + after) == normalized(before + [capital + 32] + after)
@@ -93,7 +125,7 @@ proof fn same_start(a: [Int], b: [Int], rest: [Int]) {
   if rest.size > 0 { same_start(a, b, rest[..rest.size - 1]) }
 }
 
-// Two buildings aren't confused: nothing but white space is dropped, and only A to Z are changed.
+// That last part confuses no two buildings: it drops only white space, and changes only A to Z.
 pub proof fn nothing_else_is_lost(codes: [Int]) {
   claim normalized(codes).filter(code => code != 32)
     == codes
