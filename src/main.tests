@@ -1488,18 +1488,63 @@ test "a new time zone dates what comes after it, and nothing that's on record" w
     expect dates_of(cited) == ("2027-01-06", "2027-02-05")
 
     case = "/cases/{cited.text_at("id")}"
-    run_in("America/Los_Angeles", () => {
+    certified = run_in("America/Los_Angeles", () => {
       expect dates_of(office.olga.get(case)) == ("2027-01-06", "2027-02-05")
-      expect dates_of(cite(office.ian, "olga")) == ("2027-01-05", "2027-02-04")
-
-      // The office's date is now earlier than the citation's, which doesn't hold the case up.
-      expect upload(office.olga, case).status() == 201
-      expect verify(office.sue, case, 1).status() == 201
+      later = office.new_case()
+      expect dates_of(office.olga.get(later)) == ("2027-01-05", "2027-02-04")
+      expect upload(office.olga, later).status() == 201
+      expect verify(office.sue, later, 1).status() == 201
+      later
     })
 
     run_in("UTC", () => {
-      expect office.olga.get("{case}/certificate").text_at("issued_on") == "2027-01-05"
+      expect office.olga.get("{certified}/certificate").text_at("issued_on") == "2027-01-05"
     })
+  })
+}
+
+test "after a change of zone, a case isn't verified until the day that it was cited"
+    with scenarios {
+  with_stopped_server(() => {
+    wait_until("2027-01-06T12:00:00Z")
+    (office, a, b) = run_in("Pacific/Kiritimati", () => {
+      opened = open_office()
+      (opened, opened.new_case(), opened.new_case())
+    })
+
+    run_in("Pacific/Pago_Pago", () => {
+      Office { ian, sue, olga, otto: _ } = office
+      for case in [a, b] { expect olga.get(case).text_at("cited_on") == "2027-01-07" }
+      expect extend(sue, a, 5).status() == 201 and upload(olga, a).status() == 201
+      expect_error(verify(sue, a), 403, "not_independent")
+      expect_error(verify(ian, a), 409, "before_citation")
+      expect olga.get(a).text_at("status") == "awaiting_reinspection"
+      expect olga.get("{a}/certificate").status() == 404 and events_of(olga, a).size == 3
+      expect withdraw(sue, b).status() == 201
+
+      wait_until("2027-01-07T10:59:00Z")
+      expect_error(verify(ian, a), 409, "before_citation")
+      wait_until("2027-01-07T11:00:00Z")
+      expect verify(ian, a).status() == 201
+      expect olga.get("{a}/certificate").text_at("issued_on") == "2027-01-07"
+    })
+  })
+}
+
+test "a clock that's put back holds up verification alone, and every other refusal comes first"
+    with scenarios {
+  with_server(() => {
+    office = open_office()
+    case = office.new_case()
+    move_clock(-24h)
+    expect_error(verify(office.ian, case), 409, "repair_not_pending")
+    expect upload(office.olga, case).status() == 201 and appeal(office.olga, case).status() == 201
+    expect_error(verify(office.olga, case), 403, "not_allowed")
+    expect_error(verify(office.ian, case), 409, "appeal_pending")
+    expect deny(office.sue, case).status() == 201
+    expect_error(verify(office.ian, case), 409, "before_citation")
+    expect reject(office.ian, case).status() == 201 and withdraw(office.sue, case).status() == 201
+    expect_error(verify(office.ian, case), 409, "already_withdrawn")
   })
 }
 
