@@ -2240,6 +2240,7 @@ fn ModelCase.refusal(self, who: Who, role: Str, request: Request, today: Date) -
       "repair_not_pending"
     :verify(_) if has_extended => "not_independent"
     :verify(_) if @appeal() == "pending" => "appeal_pending"
+    :verify(_) if today < @cited_on => "before_citation"
     :appeal if @appeal() != "none" => "already_appealed"
     :appeal if today > days_after(@cited_on, @appeal_days) => "appeal_too_late"
     :retract | :deny if @appeal() != "pending" => "appeal_not_pending"
@@ -2452,7 +2453,7 @@ fn Model.act(edit self, edit rng: random.Rng) {
   supervisor = if is_blind { anyone } else { Who.all[1 + rng.below(3)] }
   owner = if is_blind { anyone } else { @cases[at].owner }
   repair = if is_blind { rng.below(3) } else { @cases[at].count("repair_uploaded") }
-  match rng.below(30) {
+  match rng.below(31) {
     0..=1 => @add_case(
       edit rng,
       staff,
@@ -2470,6 +2471,7 @@ fn Model.act(edit self, edit rng: random.Rng) {
     26 => @send(supervisor, at, :withdraw)
     27 => @switch_role(:ivy)
     28 => @set_terms(rng.below(3), rng.below(5), none)
+    29 => move_clock(hour * -(1 + rng.below(100)))
     else => {
       power_loss()
       start([])

@@ -175,7 +175,18 @@ pub State is saved_state.Stored {
     )
     proved require kept_withdrawing
 
+    // With the next rule, no new certificate is dated before its citation. That can't be one of
+    // Case's claims, since older data may have such a certificate.
     today = calendar.date_at(tx.now)
+    kept_order = tx.keeps_rule(
+      "no certificate issues before the day of its citation",
+      cases.all_changes(before.cases, (_, _, now) => {
+        case = unlocked(now else return true)
+        case.certificate is none or today >= case.citation.cited_on
+      }),
+    )
+    proved require kept_order
+
     kept_dates = tx.keeps_rule(
       "a citation or a certificate has the office's date",
       cases.all_changes(before.cases, (_, was, now) => {

@@ -222,9 +222,17 @@ test "staff who granted no extension verify an uploaded repair, in their own nam
   expect broken_by_case("ian", rejected, verified_by("ian", waiting)) == rule
 }
 
+test "no certificate issues before the day of its citation" {
+  waiting = repaired(cited_on(day(1)))
+  var certified = copy waiting
+  certified.verify(1, "ian", day(1))
+  expect broken_by_case("ian", waiting, certified)
+    == "no certificate issues before the day of its citation"
+}
+
 test "a citation or a certificate has the office's date" {
   rule = "a citation or a certificate has the office's date"
-  waiting = repaired(Case(citation))
+  waiting = repaired(cited_on(day(-1)))
   for wrong_day in [day(-1), day(1)] {
     expect broken_by_case("ian", none, Case(Citation { ..citation, cited_on: wrong_day })) == rule
 
