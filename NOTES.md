@@ -20,6 +20,7 @@
 14. Two ways of typing an address that differ only in invisible characters, the encoding of accents, spacing and the capitals A to Z get the same cases and the same number.
 15. A case always shows its address just as it was cited.
 16. A severity's appeal days change only when the administrator sends a new number, or deletes the severity.
+17. No new certificate is dated before its citation, and those on record stay as they are.
 
 ## Other rules
 - The port is taken before the data is opened, so a caller who connects while it loads waits. If the port can't be had, the start fails without touching the data.
@@ -38,7 +39,7 @@
 - Appealing, retracting and denying leave the status and the deadline alone. A pending appeal holds up verification, and no other step.
 - A supervisor who extended a case may deny its appeal, but can't grant it, since that takes a withdrawal.
 - A case that's open or awaiting reinspection can be withdrawn on any day. That grants a pending appeal, leaves any other as it was, and gives a waiting repair no verdict.
-- A step on a closed case gets `already_withdrawn` or `already_certified`, before `not_independent` or any other 409.
+- A step on a closed case gets `already_withdrawn` or `already_certified`, before `not_independent` or any other 409. A verification gets `before_citation` only if nothing else refuses it.
 - A withdrawn case is listed in `all` and `withdrawn` alone. One with a pending appeal is in `appealed` as well as its other lists.
 - Severities and cases from before there were appeals have 30 appeal days, counted from `cited_on`, and no appeal.
 - Supervisors don't cite.

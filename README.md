@@ -21,6 +21,8 @@ If a required setting is unset or empty, the service names it on standard error 
 
 **An office that has run without `TIME_ZONE` must now set it.** Its data opens as before, with the dates that it was given in UTC. The zone may differ from one start to the next, and dates that are on record never change with it.
 
+**The machine's clock is trusted, and a wrong date stays on record,** along with the deadline and the last day to appeal that follow from it. While the office's date is before a case's `cited_on`, as it can be after a change of zone or of the clock, verifying the case gets 409 `before_citation`. No other step is held up, so a case with a wrong date can be withdrawn and cited afresh.
+
 **Data from before there were appeals opens with nothing lost.** Its severities and cases have 30 appeal days, counted from `cited_on`. Back it up first, since the earlier release won't start on data that uses appeals or withdrawals.
 
 A new service has no severities and no people. The administrator enters both, with a token that can't see or change a case. This takes one case to its certificate:
@@ -78,7 +80,7 @@ The limit is the setting `STET_MEMORY`, or else the container's or the machine's
 | `POST`, `DELETE /people/:id/token` | the administrator | Replaces or revokes the token |
 | `GET /healthz` | anyone | Whether the service is up |
 
-Cases, history and people come in pages: pass a reply's `next` as `?from=`, and `?limit=` up to 200. To retry a write safely, send it with an `Idempotency-Key` header, and retry within a day. A token is never sent twice, so a retry of a write that issued one gets 409 `already_done`. A refusal looks like `{"error":"past_cap","message":"…"}`. A step can be refused with 403 `not_allowed` or `not_independent`, or 409 `past_cap`, `repair_pending`, `repair_not_pending`, `already_appealed`, `appeal_too_late`, `appeal_pending`, `appeal_not_pending`, `already_certified` or `already_withdrawn`.
+Cases, history and people come in pages: pass a reply's `next` as `?from=`, and `?limit=` up to 200. To retry a write safely, send it with an `Idempotency-Key` header, and retry within a day. A token is never sent twice, so a retry of a write that issued one gets 409 `already_done`. A refusal looks like `{"error":"past_cap","message":"…"}`. A step can be refused with 403 `not_allowed` or `not_independent`, or 409 `past_cap`, `repair_pending`, `repair_not_pending`, `already_appealed`, `appeal_too_late`, `appeal_pending`, `appeal_not_pending`, `before_citation`, `already_certified` or `already_withdrawn`.
 
 ## Looking up a building
 
@@ -107,6 +109,7 @@ A lookup's time grows with that building's cases, and not with the office's othe
 - An appeal stays pending until its owner retracts it or a supervisor who didn't cite the case decides it, and how it ended never changes. No case closes with one pending, and one is only granted by withdrawing the case.
 - Only its owner uploads a case's repair, and nothing that an owner does closes a case or moves its deadline.
 - A citation or a certificate is dated the day that it's saved, by the office's calendar. That calendar's zone is the one that was read from `TIME_ZONE`, with no default. Looking up the zone by its name, and working out the date there, are only tested.
+- No new certificate is dated before its citation. One that an earlier release issued stays as it is.
 - No case is removed, each change to one adds exactly one entry to its history, and history is never rewritten.
 - A history entry names the person who made the change, and its time. Its kind, days, deadline and repair number agree with what happened to the case.
 - Only the administrator changes the table or the people.
@@ -121,7 +124,7 @@ The rules on changes are also checked as each change is saved. They don't look a
 |-|-|
 | A citation saves the owner, address, description and severity that were sent. A step is saved on the case that was named, with the days, repair number and words that were sent | Reading those from the request |
 | Setting a severity saves the numbers that were sent, and changes no other. Appeal days that are left out stay as they were, or are 30 for a new severity | Telling a number that's left out from one that's sent, and that the administrator's other routes leave the table alone |
-| Until it's certified or withdrawn, a case accepts every extension that fits, an upload whenever it's open, every rejection of its waiting repair, and every independent verification of it while no appeal is pending. It also accepts a first appeal that's in time, a retraction or an independent denial of a pending one, and every independent withdrawal | That the routes pass every such request on to the case, with the right person and date, and which refusal a step gets |
+| Until it's certified or withdrawn, a case accepts every extension that fits, an upload whenever it's open, every rejection of its waiting repair, and every independent verification of it while no appeal is pending, from the day of the citation on. It also accepts a first appeal that's in time, a retraction or an independent denial of a pending one, and every independent withdrawal | That the routes pass every such request on to the case, with the right person and date, and which refusal a step gets |
 | What's shown of a case, a history entry or a certificate is what's stored. A case's days left, latest deadline, last day to appeal and days overdue are right for the date that it's shown on | That a route shows the case that was asked for, on the office's date, and the JSON that's sent |
 | Which lists a case belongs in: `all`, its own status, `appealed` if its appeal is pending, and `overdue` if it's past its deadline and neither certified nor withdrawn. Whose cases a reader's lists are for: everyone's for staff, and an owner's own | That the lists follow those rules: filing a case in them, and reading them back in order, by the office's date, with none missing or repeated, even if cases change between pages |
 | The rule for comparing addresses is the three steps above, in that order, and nothing else, taking the library's Unicode tables on trust | That a lookup uses that rule to find and count just the reader's cases at the address, so that two ways of typing it get the same reply |

@@ -187,6 +187,9 @@ fn explained(refusal: Refusal) -> error.Error {
     :appeal_too_late => error.conflict("the last day to appeal has passed", code: "appeal_too_late")
     :appeal_pending => error.conflict("an appeal awaits an answer", code: "appeal_pending")
     :appeal_not_pending => error.conflict("no appeal is pending", code: "appeal_not_pending")
+    :before_citation => {
+      error.conflict("the office's date is before the citation's", code: "before_citation")
+    }
     :not_independent_to_verify =>
       not_independent("you extended this case, so someone else must verify")
     :not_independent_to_deny => {

@@ -68,6 +68,7 @@ pub type Refusal =
   | appeal_too_late
   | appeal_pending
   | appeal_not_pending
+  | before_citation
   | not_independent_to_verify
   | not_independent_to_deny
   | not_independent_to_withdraw
@@ -152,6 +153,7 @@ pub fn Case.verify(edit self, repair: Int, verified_by: Str, today: Date) {
     == (old @status is :awaiting_reinspection
       and repair == @repair_count
       and @appeal is not :pending
+      and today >= @citation.cited_on
       and every extension in @extensions { extension.granted_by != verified_by })
   claim if succeeds {
     @certificate == Certificate { verified_by, issued_on: today }
@@ -164,6 +166,9 @@ pub fn Case.verify(edit self, repair: Int, verified_by: Str, today: Date) {
   if @was_extended_by(verified_by) { fail Refusal.not_independent_to_verify }
 
   if @appeal is :pending { fail Refusal.appeal_pending }
+
+  // The office's date can go back, with its clock or with a change of zone.
+  if today < @citation.cited_on { fail Refusal.before_citation }
   @status = :certified
   @certificate = Certificate { verified_by, issued_on: today }
 }
