@@ -9,6 +9,7 @@ An owner who thinks that a citation is wrong can appeal it once, within the seve
     stet build
     export ADMIN_TOKEN=$(openssl rand -hex 24)
     TIME_ZONE=America/New_York tmp/main &
+    service=$!
 
 | Setting | What it is |
 |-|-|
@@ -41,6 +42,40 @@ A new service has no severities and no people. The administrator enters both, wi
     call $sue POST /cases/$id/repairs/1/verification '{"findings":"Sound"}'   # refused, since Sue extended it
     call $ian POST /cases/$id/repairs/1/verification '{"findings":"Sound"}'
     call $olga GET /cases/$id/certificate
+
+## Backing up and restoring
+
+**Stop the service first,** for either. A copy that's taken while it runs may be damaged. If one is put back while it runs, writes can get 201 and then be lost, and it may not start again. Run these in the shell that started it, with `DATA` exported if you set it. If something else runs the service, stop and start it there, and wait until its process has ended.
+
+    # Stop
+    kill "$service" && wait "$service"
+
+A backup is a copy of the whole data folder. This makes one in a new folder, and prints its name once it's complete. It holds every case, so keep it private, and keep a copy on another machine.
+
+    # Back up
+    backup=$(mktemp -d "backup-$(date +%Y-%m-%d-%H%M)-XXXXXX") &&
+      cp -RLp "${DATA:-data}/." "$backup/data" && sync && echo "$backup"
+
+**To restore, replace the whole folder.** Never copy single files, or copy over the ones that are there. Set `backup` to the name that was printed, unless this shell has just made that backup. This moves the folder that it replaces to `old`, in a new folder beside it, which you can remove once you no longer need it.
+
+    # Restore
+    folder=$(realpath -m "${DATA:-data}") &&
+      aside=$(mktemp -d "$folder.replaced-XXXXXX") &&
+      cp -Rp "${backup:?}/data" "$aside/new" &&
+      { [ ! -e "$folder" ] || mv "$folder" "$aside/old"; } &&
+      mv "$aside/new" "$folder" && sync
+
+After either, start the service with its usual settings, which aren't in a backup.
+
+    # Start
+    TIME_ZONE=America/New_York tmp/main &
+    service=$!
+
+**A restore loses everything that was saved after the copy,** and the service can't know what that was. That includes citations, steps, people and changes to severities.
+
+**So revocations, replaced tokens and changes of role must be redone,** by the administrator, before anyone else can reach the service. Until then, a token that was revoked or replaced after the copy works again, its replacement doesn't, and everyone has the role that they had in the copy. Keep a list of those changes outside the data folder.
+
+**`/healthz` can be `ok` while nothing can be saved, for any reason,** such as a full disk, full memory, or a data folder that was removed or replaced. It only says that the service is up, so watch the log too.
 
 ## Memory
 
@@ -78,7 +113,7 @@ The limit is the setting `STET_MEMORY`, or else the container's or the machine's
 | `POST /people` | the administrator | `id`, `name`, `role`. The reply has the `token`, which isn't shown again |
 | `PUT /people/:id/role` | the administrator | `role` |
 | `POST`, `DELETE /people/:id/token` | the administrator | Replaces or revokes the token |
-| `GET /healthz` | anyone | Whether the service is up |
+| `GET /healthz` | anyone | Whether the service is up, and not whether it can save |
 
 Cases, history and people come in pages: pass a reply's `next` as `?from=`, and `?limit=` up to 200. To retry a write safely, send it with an `Idempotency-Key` header, and retry within a day. A token is never sent twice, so a retry of a write that issued one gets 409 `already_done`. A refusal looks like `{"error":"past_cap","message":"…"}`. A step can be refused with 403 `not_allowed` or `not_independent`, or 409 `past_cap`, `repair_pending`, `repair_not_pending`, `already_appealed`, `appeal_too_late`, `appeal_pending`, `appeal_not_pending`, `before_citation`, `already_certified` or `already_withdrawn`.
 
@@ -130,6 +165,6 @@ The rules on changes are also checked as each change is saved. They don't look a
 | The rule for comparing addresses is the three steps above, in that order, and nothing else, taking the library's Unicode tables on trust | That a lookup uses that rule to find and count just the reader's cases at the address, so that two ways of typing it get the same reply |
 | An owner who asks for another owner's case, history or certificate gets the same reply as if that case didn't exist. A step can't find it either, and it doesn't affect how their own cases and certificates are shown | That lists, their counts, the owner's own histories and the rest of a step give nothing away. Whether a reply's timing does is neither proved nor tested |
 
-**Only tested,** as well: who may list the people, what the routes for people and severities save and show, the limits on input, that older data opens as it was, that a start that's refused for its settings leaves the data alone, and that acknowledged writes survive crashes, retries and races. One test runs random sequences of requests, waits and power failures on the server and on a plain model of the office, and compares the refusals, lists, counts, cases, histories and certificates.
+**Only tested,** as well: who may list the people, what the routes for people and severities save and show, the limits on input, that older data opens as it was, that the commands above back it up and restore it, that a start that's refused for its settings leaves the data alone, and that acknowledged writes survive crashes, retries and races. One test runs random sequences of requests, waits and power failures on the server and on a plain model of the office, and compares the refusals, lists, counts, cases, histories and certificates.
 
 To read the code, start with src/violation.stet (a case), src/state.stet (the rules on every change) and src/access.stet (who may do what). src/privacy.stet has the proofs about other owners' cases. NOTES.md has the open questions and the smaller rules.
