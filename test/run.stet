@@ -1,13 +1,10 @@
 // Takes the largest cases that the limits allow through the built server, on real sockets and
-// files. It's run in an empty folder, with the program's path in PROGRAM and a free address in
-// PORT and URL.
+// files.
 import exec
 import json { Json }
-import settings
 import time { Date }
 import web
-
-data Added is Json { token: Text }
+import ./built_server { add_person, administrator_token, client, send, start }
 
 data Case is Json {
   id: Text,
@@ -22,44 +19,12 @@ data Case is Json {
 data CasesPage is Json { cases: List<Case>, next: Text?, citations_at_address: Int }
 data Certificate is Json { description: Text, verified_by: Text }
 
-const administrator_token = "a-token-for-this-script-alone"
 const most_days = 3_650
 const longest_address = 300
 const longest_statement = 10_000
 
 // JSON for a text of this many characters, each written in the longest way that there is.
 fn longest_json(characters: Int) -> Text { "\"{`\ud83c\udfe0`.repeat(characters)}\"" }
-
-// Starts the server, and waits until it says that it's ready.
-fn start() -> exec.Child {
-  program = settings.program("PROGRAM") else panic("PROGRAM isn't set")
-  options = exec.Start {
-    output: :pipe,
-    env: [
-      exec.Variable { name: "ADMIN_TOKEN", value: administrator_token },
-      exec.Variable { name: "TIME_ZONE", value: "UTC" },
-    ],
-    overrides: exec.any_environment(),
-  }
-
-  :started(server) = exec.start(program, options) else panic("the server didn't start")
-  if Exec.stream(server, :output)?.next() is none { panic("the server didn't start") }
-  server
-}
-
-fn client(token: Str) -> web.Client {
-  url = settings.url("URL") else panic("URL isn't set")
-  web.Client { site: web.site(url), auth: web.bearer_from_secret(copy token, url) }
-}
-
-fn send(by: web.Client, method: Str, path: Url, body: Str) -> List<u8> {
-  by.request(path, web.Request { method, body: :bytes("application/json", body) }).body
-}
-
-fn add_person(id: Str, role: Str) -> web.Client {
-  person = json.object().put("id", id).put("name", id).put("role", role).finish()
-  client(json.decode<Added>(send(client(administrator_token), "POST", "/people", person)).token)
-}
 
 // Cites Olga in the longest words, grants every extension, and returns the case's id.
 fn add_largest_case(inspector: web.Client, supervisor: web.Client) -> Text {
