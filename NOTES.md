@@ -45,6 +45,7 @@
 - Supervisors don't cite.
 - An owner sees all of their case's history, with the ids of the staff who acted. Another owner's case gets 404.
 - A case that's extended while someone pages through a list keeps its place until they reach the end, and is shown with its new deadline. One that joins or leaves the list meanwhile may or may not be shown.
+- Reading a list while its cases are extended takes at most a few times as long as reading it afresh.
 - `citations_at_address` counts the cases at that address that the reader may see, but for withdrawn ones, as of each request. The administrator sees no case, and so gets 0.
 - Looking up one building doesn't slow down as the office cites or extends others.
 - A `from` that can't be read, or that's from another list, gets the first page. Each address has its own lists, however it's typed. A page of long items can end before its `limit`, so only a null `next` ends a list.

@@ -81,9 +81,9 @@ After either, start the service with its usual settings, which aren't in a backu
 
 All data is held in memory, as well as being saved in `DATA`. No case is ever removed, so it only grows.
 
-**100,000 ordinary cases took about 235 MiB,** measured as the process's peak resident memory, and 320 MiB of disk. Each had an extension, a repair and a certificate, with an address of 40 characters and four texts of 200, and there were 1,000 owners. Longer texts take more, and a write that has an `Idempotency-Key` takes about 1 KB more for a day. About 16 MiB of that is the index of addresses, which older data gains as it opens.
+**100,000 ordinary cases took about 235 MiB,** measured as the process's peak resident memory, and 320 MiB of disk. Each had an extension, a repair and a certificate, with an address of 40 characters and four texts of 200, and there were 1,000 owners. Longer texts take more, each further extension takes about 0.6 KB, and a write that has an `Idempotency-Key` takes about 1 KB more for a day. About 16 MiB of that is the index of addresses, which older data gains as it opens.
 
-The limit is the setting `STET_MEMORY`, or else the container's or the machine's memory. Make it at least twice what the data takes, such as `STET_MEMORY=512M` for those cases. The log warns once half is used, and memory runs out at three quarters: `256M` held about 93,000 of them.
+The limit is the setting `STET_MEMORY`, or else the container's or the machine's memory. Make it at least twice what the data takes, such as `STET_MEMORY=512M` for those cases. The log warns once half is used, and memory runs out at three quarters: `256M` held about 89,000 of them.
 
 **When memory runs out,** a write that adds data gets 507 with `{"error":"memory",…}`, and saves nothing. That goes for citations, and also for every later step, though a small one may still fit. Deadlines keep running meanwhile, and so does the time to appeal. Nothing on record is lost, and reads go on, though a large page can get 503 or 507. A small reserve lets the administrator still revoke a token. `/healthz` doesn't show any of this, so watch the log.
 

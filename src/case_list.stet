@@ -84,8 +84,9 @@ fn latest_extension(state: State, owner_id: Str) -> Text {
   latest.map(row => row.walk_key().1).first() else ""
 }
 
-// The places that follow the cursor, in order: those of the list's next `count` cases that haven't
-// moved, and of every case that has, whether or not it's in this list.
+// The places of the list's next `count` cases, in order. A case is filed under every deadline that
+// it has had, and this passes over all but the one that it had at the first page. It stops once it
+// has enough, so the pages of a list share that work between them.
 fn next_places(
   state: State,
   viewer: Viewer,
@@ -94,40 +95,58 @@ fn next_places(
   count: Int,
   today: Date,
 ) -> List<Place> {
-  (owner_id, name) = (viewer.listed_owner(), selection.name)
-  moved = deadlines_before_moving(state, viewer, cursor.since)
-  var rows = state.cases.all_by(it => it.listed).under((owner_id, name))
-  if cursor.last is some((deadline, id)) { rows = rows.after((owner_id, name, deadline, id)) }
-  if selection is :overdue { rows = rows.before((owner_id, name, today)) }
+  owner_id = viewer.listed_owner()
+  has_any_moved = latest_extension(state, owner_id) != cursor.since
+  ranges = Ranges { owner_id, selection, today, has_former_deadlines: has_any_moved }
+  if not has_any_moved { return ranges.places_after(state, cursor.last, count) }
 
-  var places = List<Place>()
-  for row in take rows {
-    if places.size == count { break }
-    (_, _, deadline, id) = row.walk_key()
-    if not moved.has(id) { places.push((deadline, id)) }
+  var places = List<Place>(), last = cursor.last, first_deadlines = Map<Text, Date?>()
+  while places.size < count {
+    filed = ranges.places_after(state, last, count)
+    last = filed.last() else break
+    for (deadline, id) in filed {
+      first_deadline = first_deadlines.get_or_insert_by(id, () => {
+        case = access.case(state, viewer, id)
+        if not selection.includes(case, today) { return none }  // It's no longer overdue.
+        violation.days_after(case.deadline, -days_added(state, viewer, id, cursor.since))
+      })
+
+      if deadline == first_deadline { places.push((deadline, id)) }
+    }
   }
 
-  for id, deadline in moved {
-    place: Place = (deadline, id)
-    if cursor.last is not some(last) or place > last { places.push(place) }
-  }
-
-  places.sort()
+  places.truncate(count)
   places
 }
 
-// For each of the viewer's cases that was extended after `since`, the deadline that it had before.
-fn deadlines_before_moving(state: State, viewer: Viewer, since: Str) -> Map<Text, Date> {
-  owner_id = viewer.listed_owner()
-  var deadlines = Map<Text, Date>()
-  for row in state.history.all_by(it => it.extensions).under(owner_id).after((owner_id, since)) {
-    (case_id, _) = row.key()
-    some(:extended(days, _, deadline)) = access.read_row(viewer, row.value())?.event
-      else panic("this index has only extensions, under those who may read them")
-    _ = deadlines.get_or_insert(case_id, violation.days_after(deadline, -days))
+// The ranges of the indexes that a list is read from.
+data Ranges { owner_id: Text, selection: Selection, today: Date, has_former_deadlines: Bool }
+
+// The first `count` places in these ranges that follow `last`, in order.
+fn Ranges.places_after(self, state: State, last: Place?, count: Int) -> List<Place> {
+  var places = List<Place>()
+  for part in @selection.parts() {
+    for is_former in [false, true] {
+      if is_former and not @has_former_deadlines { continue }
+      index = if is_former {
+        state.cases.all_by(it => it.formerly_listed)
+      } else {
+        state.cases.all_by(it => it.listed)
+      }
+
+      var rows = index.under((@owner_id, part.name))
+      if last is some((deadline, id)) { rows = rows.after((@owner_id, part.name, deadline, id)) }
+      if @selection is :overdue { rows = rows.before((@owner_id, part.name, @today)) }
+      for row in rows.limit(count) {
+        (_, _, deadline, id) = row.walk_key()
+        places.push((deadline, id))
+      }
+    }
   }
 
-  deadlines
+  places.sort()
+  places.truncate(count)
+  places
 }
 
 // What the index has of a case at an address.

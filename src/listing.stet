@@ -1,5 +1,5 @@
 // The indexes by which case_list.stet lists cases, earliest deadline first. Every list is drawn
-// from one range of them, so it doesn't have to scan the office's other cases.
+// from a few ranges of them, so it doesn't have to scan the office's other cases.
 import time { Date }
 import server/private_rows { Private }
 import server/store
@@ -20,15 +20,31 @@ pub fn Selection.includes(self, case: Case, today: Date) -> Bool {
     :overdue => case.certificate is none and case.status is not :withdrawn and today > case.deadline
   }
 
-  if self is :overdue { case.is_overdue(today) } else { selections_of(case).has(self) }
+  // No case is in two parts of a list, or it would be shown twice.
+  claim @parts().count(part => parts_with(case).has(part)) <= 1
+
+  filed_under = parts_with(case)
+  @parts().any(part => filed_under.has(part)) and (self is not :overdue or today > case.deadline)
+}
+
+// The lists that this one is merged from. `all` and `overdue` have no keys of their own, which
+// saves memory. A case becomes overdue without being saved again, so that list stops before today.
+pub fn Selection.parts(self) -> List<Selection> {
+  match self {
+    :all => [:open, :awaiting_reinspection, :certified, :withdrawn]
+    :overdue => [:open, :awaiting_reinspection]
+    else => [self]
+  }
 }
 
 // In place of an owner's id, this stands for all of them. No id is empty.
 pub const every_owner = ""
 
 pub data CaseIndexes {
-  // A key is an owner, a Selection's name, the deadline and the case's id.
+  // A key is an owner, the name of one of `Selection.parts`, the deadline and the case's id.
   listed: store.Index<(Text, Text, Date, Text)>,
+  // The same, for each deadline that the case had before an extension.
+  formerly_listed: store.Index<(Text, Text, Date, Text)>,
   // A key is an `address.key`, the owner, the Status's name and the deadline. A building has few
   // cases, so each has just one key, which takes far less memory than one for every list.
   at_address: store.Index<(Text, Text, Text, Date)>,
@@ -37,9 +53,16 @@ pub data CaseIndexes {
 pub CaseIndexes is store.Indexes<Text, Private<Case>> {
   fn add_keys(edit self, id: Text, stored: Private<Case>) {
     case = stored.read_for_index(@listed)
-    (deadline, selections) = (case.deadline, selections_of(case))
+    (deadline, parts) = (case.deadline, parts_with(case))
     for owner_id in [stored.owner[..], every_owner] {
-      for selection in selections { @listed.add((owner_id, selection.name, deadline, id)) }
+      for part in parts {
+        var key: (Text, Text, Date, Text) = (owner_id, part.name, copy deadline, id)
+        @listed.add(key)
+        for extension in reverse case.extensions {
+          key.2 = violation.days_after(key.2, -extension.days)
+          @formerly_listed.add(key)
+        }
+      }
     }
 
     @at_address.add((address.key(case.citation.address), stored.owner, case.status.name, deadline))
@@ -57,25 +80,14 @@ pub HistoryIndexes is store.Indexes<(Text, Int), Private<Entry>> {
   }
 }
 
-// A case becomes overdue without being saved again. So every case that could be is filed under
-// `overdue`, and a list of those stops before today.
-fn selections_of(case: Case) -> List<Selection> {
-  claim result.has(:all)
-  claim result.has(:open) == (case.status is :open)
-  claim result.has(:awaiting_reinspection) == (case.status is :awaiting_reinspection)
-  claim result.has(:certified) == (case.certificate is not none)
-  claim result.has(:withdrawn) == (case.status is :withdrawn)
-  claim result.has(:appealed) == (case.appeal is :pending)
-  claim result.has(:overdue) == (case.certificate is none and case.status is not :withdrawn)
-  claim every selection in result { result.count(other => other == selection) == 1 }
-
-  var selections: List<Selection> = match case.status {
-    :open => [:all, :open, :overdue]
-    :awaiting_reinspection => [:all, :awaiting_reinspection, :overdue]
-    :certified => [:all, :certified]
-    :withdrawn => [:all, :withdrawn]
+// The lists that a case is filed under.
+fn parts_with(case: Case) -> List<Selection> {
+  by_status: Selection = match case.status {
+    :open => :open
+    :awaiting_reinspection => :awaiting_reinspection
+    :certified => :certified
+    :withdrawn => :withdrawn
   }
 
-  if case.appeal is :pending { selections.push(:appealed) }
-  selections
+  if case.appeal is :pending { [by_status, :appealed] } else { [by_status] }
 }
