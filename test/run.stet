@@ -28,7 +28,9 @@ fn longest_json(characters: Int) -> Text { "\"{`\ud83c\udfe0`.repeat(characters)
 
 // Cites Olga in the longest words, grants every extension, and returns the case's id.
 fn add_largest_case(inspector: web.Client, supervisor: web.Client) -> Text {
-  (address, statement) = (longest_json(longest_address), longest_json(longest_statement))
+  // This character becomes three when addresses are compared, and each takes four bytes.
+  address = "\"{`\ud834\udd60`.repeat(longest_address)}\""
+  statement = longest_json(longest_statement)
   citation = "\{\"owner_id\":\"olga\",\"severity\":\"minor\",\"address\":{address},\"description\":{statement}}"
   id = json.decode<Case>(send(inspector, "POST", "/cases", citation)).id
 
@@ -91,7 +93,7 @@ fn main() {
   }
 
   // The longest address makes the longest cursor too.
-  address = "🏠".repeat(longest_address)
+  address = "\u{1d160}".repeat(longest_address)
   first = owner.get_json<CasesPage>("/cases?address={address}&limit=1")
   from = first.next else panic("there's no second page")
   second = owner.get_json<CasesPage>("/cases?address={address}&from={from}")
