@@ -20,8 +20,6 @@ fn without_invisible(typed: Str) -> Text {
   for at, c in typed.char_list() {
     invariant utf8_chars(shown) == visible(codes[..at])
 
-    prove codes[at] == Int(u32(c))
-    prove codes[..at + 1] == codes[..at] + [codes[at]]
     proof utf8_push(shown, Int(u32(c)))
     if not unicode.is_default_ignorable(c) { shown.push_char(c) }
   }
