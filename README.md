@@ -4,6 +4,8 @@ An HTTP service with which a city's building office follows violations from cita
 
 An owner who thinks that a citation is wrong can appeal it once, within the severity's appeal days. The deadline keeps running, but no repair can be verified until they retract the appeal or a supervisor decides it. A supervisor who neither cited nor extended a case can withdraw it, which closes it without a certificate and grants any pending appeal.
 
+A case keeps its owner, so it can't follow a sale. After a building is sold, the office withdraws the case and cites the buyer.
+
 ## Running it
 
     stet build
@@ -115,7 +117,7 @@ The limit is the setting `STET_MEMORY`, or else the container's or the machine's
 | `POST`, `DELETE /people/:id/token` | the administrator | Replaces or revokes the token |
 | `GET /healthz` | anyone | Whether the service is up, and not whether it can save |
 
-Cases, history and people come in pages: pass a reply's `next` as `?from=`, and `?limit=` up to 200. To retry a write safely, send it with an `Idempotency-Key` header, and retry within a day. A token is never sent twice, so a retry of a write that issued one gets 409 `already_done`. A refusal looks like `{"error":"past_cap","message":"…"}`. A step can be refused with 403 `not_allowed` or `not_independent`, or 409 `past_cap`, `repair_pending`, `repair_not_pending`, `already_appealed`, `appeal_too_late`, `appeal_pending`, `appeal_not_pending`, `before_citation`, `already_certified` or `already_withdrawn`.
+Cases, history and people come in pages: pass a reply's `next` as `?from=`, and `?limit=` up to 200. Only a null `next` ends a list. To retry a write safely, send it with an `Idempotency-Key` header, and retry within a day. A token is never sent twice, so a retry of a write that issued one gets 409 `already_done`. A refusal looks like `{"error":"past_cap","message":"…"}`. A step can be refused with 403 `not_allowed` or `not_independent`, or 409 `past_cap`, `repair_pending`, `repair_not_pending`, `already_appealed`, `appeal_too_late`, `appeal_pending`, `appeal_not_pending`, `before_citation`, `already_certified` or `already_withdrawn`.
 
 ## Looking up a building
 
@@ -134,7 +136,7 @@ A lookup's time grows with that building's cases, and not with the office's othe
 
 ## What's proved, and what's tested
 
-**Proved for every route,** including any that's added later, taking the server library's storage on trust. These rules go by the account that's signed in. It's only tested that a token signs in the right account, and that no other token acts as the administrator's. The administrator is trusted, since they can issue anyone's token or give one person two accounts.
+**Proved for every route,** including any that's added later, taking the server library's storage on trust. These rules go by the account that's signed in. It's only tested that a token signs in the right account, and that no other token acts as the administrator's. The administrator is trusted, since they can issue anyone's token or give one person two accounts, and it's their job to keep each person to one.
 - Only an inspector cites. A case takes its days, its cap and its appeal days from the table as it stands, and keeps them and its owner.
 - A stored deadline is the day of the citation, plus those days, plus the extensions. No series of extensions passes the cap.
 - Only staff add an extension, in their own name, and none is ever removed.
@@ -167,4 +169,4 @@ The rules on changes are also checked as each change is saved. They don't look a
 
 **Only tested,** as well: who may list the people, what the routes for people and severities save and show, the limits on input, that older data opens as it was, that the commands above back it up and restore it, that a start that's refused for its settings leaves the data alone, and that acknowledged writes survive crashes, retries and races. One test runs random sequences of requests, waits and power failures on the server and on a plain model of the office, and compares the refusals, lists, counts, cases, histories and certificates.
 
-To read the code, start with src/violation.stet (a case), src/state.stet (the rules on every change) and src/access.stet (who may do what). src/privacy.stet has the proofs about other owners' cases. NOTES.md has the open questions and the smaller rules.
+To read the code, start with src/violation.stet (a case), src/state.stet (the rules on every change) and src/access.stet (who may do what). src/privacy.stet has the proofs about other owners' cases. NOTES.md has the rules that must always hold, and the smaller ones.
