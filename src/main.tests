@@ -7,40 +7,16 @@ import time { Date }
 import server/access_test { Customer }
 import server/request_search
 import server/scenarios {
-  becomes_true, move_clock, power_loss, run_command, start, TestClient, Reply, anonymous, as_user,
-  day, hour, start_command, wait,
+  anonymous, as_user, day, hour, move_clock, power_loss, Reply, run_command, start, start_command,
+  TestClient, wait,
 }
 import server/two_worlds
-
-const administrator_token = "the-administrators-own-token"
-
-fn with_server(scene: fn()) { with_server_in("UTC", scene) }
-
-fn with_server_in(zone: Str, scene: fn()) {
-  scenarios.run(main, settings: ["ADMIN_TOKEN={administrator_token}", "TIME_ZONE={zone}"], scene)
-}
-
-fn administrator() -> TestClient {
-  as_user("administrator").with_header("authorization", "Bearer {administrator_token}")
-}
-
-fn new_person(id: Str, role: Str) -> Text {
-  json.object().put("id", id).put("name", "Mx {id}").put("role", role).finish()
-}
-
-fn add_person(id: Str, role: Str) -> TestClient {
-  as_user(id).with_login(administrator().post("/people", new_person(id, role)))
-}
-
-fn promote(id: Str) {
-  expect administrator().put("/people/{id}/role", `{"role":"supervisor"}`).status() == 200
-}
-
-fn terms(correction_days: Int, extension_cap_days: Int) -> Text {
-  json.object()
-    .put("correction_days", correction_days)
-    .put("extension_cap_days", extension_cap_days)
-    .finish()
+import ./scenes/helpers {
+  add_person, administrator, administrator_token, appeal, citations, cite, cite_at, dates_of, deny,
+  events_of, expect_error, expect_found, expect_step, extend, list_names, list_path, listed,
+  lists_with, look_up, new_person, Office, open_office, paths_in, promote, reject, retract, run_in,
+  set_appeal_days, set_hazardous, terms, upload, verify, wait_until, with_server, with_server_in,
+  with_stopped_server, withdraw,
 }
 
 test "the server won't start with a weak token for the administrator, or an unknown zone"
@@ -80,13 +56,6 @@ test "a severity's days are from none to ten years" with scenarios {
     }
   })
 }
-
-fn set_hazardous(correction_days: Int, cap: Int, appeal_days: Int) -> Reply {
-  row = json.object().put("correction_days", correction_days).put("extension_cap_days", cap)
-  administrator().put("/severities/hazardous", row.put("appeal_days", appeal_days).finish())
-}
-
-fn set_appeal_days(days: Int) -> Reply { set_hazardous(30, 20, days) }
 
 test "a severity's appeal days are from none to ten years" with scenarios {
   with_server(() => {
@@ -205,36 +174,6 @@ test "staff see the list of people, and owners don't" with scenarios {
 
 // ## Citations
 
-data Office { ian: TestClient, sue: TestClient, olga: TestClient, otto: TestClient }
-
-// A scene starts on 2027-03-01, so a hazardous violation is due on 03-31, and on 04-20 at the
-// latest.
-fn open_office() -> Office {
-  expect administrator().put("/severities/hazardous", terms(30, 20)).status() == 200
-  Office {
-    ian: add_person("ian", "inspector"),
-    sue: add_person("sue", "supervisor"),
-    olga: add_person("olga", "owner"),
-    otto: add_person("otto", "owner"),
-  }
-}
-
-fn cite(by: TestClient, owner_id: Str, severity: Str = "hazardous") -> Reply {
-  cite_at(by, owner_id, "1 {owner_id} Street", severity)
-}
-
-fn cite_at(by: TestClient, owner_id: Str, typed: Str, severity: Str = "hazardous") -> Reply {
-  citation = json.object()
-    .put("owner_id", owner_id)
-    .put("address", typed)
-    .put("description", "The fire escape is loose.")
-    .put("severity", severity)
-  by.post("/cases", citation.finish())
-}
-
-// Cites Olga, and returns the case's path.
-fn Office.new_case(self) -> Text { "/cases/{cite(@ian, "olga").text_at("id")}" }
-
 test "only an inspector cites, and only a known owner for a known severity" with scenarios {
   with_server(() => {
     office = open_office()
@@ -302,13 +241,6 @@ test "a case's history begins with its citation" with scenarios {
 
 // ## Extensions
 
-fn extend(by: TestClient, case: Str, days: Int) -> Reply {
-  by.post(
-    "{case}/extensions",
-    json.object().put("days", days).put("reason", "Parts are late.").finish(),
-  )
-}
-
 test "staff extend a case up to the cap that it was cited with" with scenarios {
   with_server(() => {
     office = open_office()
@@ -373,14 +305,6 @@ test "neither an extension nor a later table moves the last day to appeal" with 
 
 // ## Repairs
 
-fn upload(by: TestClient, case: Str) -> Reply {
-  by.post("{case}/repairs", `{"account":"I had the bolts replaced."}`)
-}
-
-fn reject(by: TestClient, case: Str, repair: Int = 1) -> Reply {
-  by.post("{case}/repairs/{repair}/rejection", `{"findings":"One bolt is still loose."}`)
-}
-
 test "an upload neither closes a case nor stops its clock" with scenarios {
   with_server(() => {
     office = open_office()
@@ -435,10 +359,6 @@ test "a rejection reopens the case for another repair, on the same deadline" wit
 }
 
 // ## Certificates
-
-fn verify(by: TestClient, case: Str, repair: Int = 1) -> Reply {
-  by.post("{case}/repairs/{repair}/verification", `{"findings":"It's sound."}`)
-}
 
 test "a verified repair earns a certificate, even if it's late" with scenarios {
   with_server(() => {
@@ -562,14 +482,6 @@ test "of two verdicts at once, just one counts" with scenarios {
 
 // ## Withdrawals
 
-fn withdraw(by: TestClient, case: Str) -> Reply {
-  by.post("{case}/withdrawal", `{"reason":"It was the wrong building."}`)
-}
-
-fn expect_error(reply: Reply, status: Int, code: Str) {
-  expect reply.status() == status and reply.text_at("error") == code
-}
-
 test "a withdrawn case is closed without a certificate, and stays on record" with scenarios {
   has_repair = each(false, true)
   with_server(() => {
@@ -662,18 +574,6 @@ test "of a withdrawal and an extension or a verification by one person at once, 
 }
 
 // ## Appeals
-
-fn appeal(by: TestClient, case: Str) -> Reply {
-  by.post("{case}/appeal", `{"grounds":"That isn't my building."}`)
-}
-
-fn retract(by: TestClient, case: Str) -> Reply {
-  by.post("{case}/appeal/retraction", `{"reason":"It's mine after all."}`)
-}
-
-fn deny(by: TestClient, case: Str) -> Reply {
-  by.post("{case}/appeal/denial", `{"reason":"The deed is in your name."}`)
-}
 
 test "only its owner appeals a case, and only once" with scenarios {
   with_server(() => {
@@ -801,31 +701,6 @@ test "of an appeal and a verification at once, just one succeeds" with scenarios
 
 // ## The record
 
-fn events_of(by: TestClient, case: Str) -> List<Text> {
-  history = by.get("{case}/history")
-  List.filled_by(history.int_at("history.size"), i => history.text_at("history.{i}.event"))
-}
-
-// Takes a case through every kind of step, a day apart. No two of its people, dates or numbers of
-// days are the same, so a reply can't give one in place of another unnoticed.
-fn Office.eventful_case(self) -> Text {
-  (ivy, sam) = (add_person("ivy", "inspector"), add_person("sam", "supervisor"))
-  case = @new_case()
-  for step in 0..5 {
-    wait(day)
-    reply = match step {
-      0 => extend(@sue, case, 7)
-      1 | 3 => upload(@olga, case)
-      2 => reject(ivy, case, 1)
-      else => verify(sam, case, 2)
-    }
-
-    expect reply.status() == 201
-  }
-
-  case
-}
-
 test "a history says who took each step, when, and what it was" with scenarios {
   with_server(() => {
     office = open_office()
@@ -947,39 +822,6 @@ test "a long history comes in order, a page at a time" with scenarios {
 
 // ## Lists
 
-// The path of a list of cases, with an address if one is typed.
-fn list_path(show: Str, typed: Str?) -> Text {
-  if typed is some(text) {
-    "/cases?show={show}&address={text.percent_encode()}"
-  } else {
-    "/cases?show={show}"
-  }
-}
-
-fn paths_in(page: Reply) -> List<Text> {
-  List.filled_by(page.int_at("cases.size"), i => "/cases/{page.text_at("cases.{i}.id")}")
-}
-
-// Returns the paths of the cases in a list, which it reads two at a time.
-fn listed(by: TestClient, show: Str, typed: Str? = none) -> List<Text> {
-  var paths = List<Text>(), from = ""
-  loop {
-    page = by.get("{list_path(show, typed)}&limit=2&from={from}")
-    paths.append(paths_in(page))
-    if page.json_at("next") == "null" { return paths }
-    from = page.text_at("next")
-  }
-}
-
-const list_names = [
-  "overdue", "open", "awaiting_reinspection", "certified", "withdrawn", "appealed", "all",
-]
-
-// Returns the names of the lists in which `by` finds this case, in alphabetical order.
-fn lists_with(by: TestClient, case: Str) -> List<Text> {
-  list_names.filter(show => listed(by, show).has(case)).map(show => "{show}").sorted()
-}
-
 test "an owner lists their own cases and staff list all, earliest deadline first" with scenarios {
   with_server(() => {
     office = open_office()
@@ -1088,20 +930,6 @@ test "a page of long cases ends early, and the next has the rest" with scenarios
 }
 
 // ## Addresses
-
-// Cites a case at this address, and returns its path.
-fn Office.case_at(self, typed: Str, owner_id: Str = "olga", severity: Str = "hazardous") -> Text {
-  "/cases/{cite_at(@ian, owner_id, typed, severity).text_at("id")}"
-}
-
-// `query` has any other parameters, as in "limit=1".
-fn look_up(by: TestClient, typed: Str, query: Str = "") -> Reply {
-  by.get("/cases?address={typed.percent_encode()}&{query}")
-}
-
-fn citations(by: TestClient, typed: Str) -> Int {
-  look_up(by, typed).int_at("citations_at_address")
-}
 
 test "an address finds its cases however it's typed, and each shows it as it was cited"
     with scenarios {
@@ -1407,26 +1235,6 @@ test "the time to appeal ends at the office's midnight" with scenarios {
 
 // ## Starting
 
-// Runs a scene that starts the server itself, with no TIME_ZONE unless it gives one. The clock says
-// 2027-01-06 07:10 UTC, which is 23:10 the day before in Los Angeles.
-fn with_stopped_server(scene: fn()) {
-  environment = ["ADMIN_TOKEN={administrator_token}", "PORT=8090", "DATA=records"]
-  scenarios.run(main, autostart: false, settings: environment.map(it => it[..]), () => {
-    move_clock((time.parse("2027-01-06T07:10:00Z") else panic("that's a time")) - Clock.now())
-    scene()
-  })
-}
-
-// Runs the server in this zone for as long as `visit` takes, and then stops it.
-fn run_in<T: Owned>(zone: Str, visit: fn() -> T) -> T {
-  server = start_command("TIME_ZONE={zone}")
-  expect becomes_true(5s, () => server.stdout().contains("ready"))
-  seen = visit()
-  server.signal(:term)
-  expect server.wait_for_exit(10s) == 0
-  seen
-}
-
 // Starts the server with these variables, and expects it to refuse because of one setting.
 fn expect_refusal(variables: Str, at_fault: Str) {
   server = start_command(variables)
@@ -1449,8 +1257,6 @@ test "with a host that it can't listen on, the server doesn't create its data" w
     expect not io.exists("records")
   })
 }
-
-fn dates_of(case: Reply) -> (Text, Text) { (case.text_at("cited_on"), case.text_at("deadline")) }
 
 fn data_files() -> List<(Text, List<u8>)> {
   files = io.walk("records", _ => true).filter(entry => entry.stat.kind is :file)
@@ -1551,16 +1357,6 @@ test "a clock that's put back holds up verification alone, and every other refus
 // ## A month of appeals
 //
 // These are the office's own examples, which follow one another on one server.
-
-fn wait_until(moment: Str) {
-  wait((time.parse(moment) else panic("that's a time")) - Clock.now())
-}
-
-// Expects a step to be accepted, and to leave its case like this.
-fn expect_step(reply: Reply, status: Str, appeal_status: Str, deadline: Str = "2027-02-05") {
-  expect reply.status() == 201 and reply.text_at("status") == status
-  expect reply.text_at("appeal") == appeal_status and reply.text_at("deadline") == deadline
-}
 
 fn Office.win_appeal(self, ivy: TestClient, sam: TestClient, case: Str) {
   expect @olga.post("{case}/appeal", `{"grounds":" "}`).status() == 400
@@ -1666,11 +1462,6 @@ test "appeals are won, lost, given up, made too late and decided late" with scen
 // ## A day of looking up addresses
 //
 // These are the office's own examples too.
-
-fn expect_found(page: Reply, cases: [Text], number: Int) {
-  expect page.status() == 200 and paths_in(page) == cases
-  expect page.int_at("citations_at_address") == number and page.json_at("next") == "null"
-}
 
 test "a building's record is looked up as it's cited, repaired, appealed and extended"
     with scenarios {
