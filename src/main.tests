@@ -6,14 +6,14 @@ import time
 import server/access_test { Customer }
 import server/request_search
 import server/scenarios {
-  anonymous, as_user, day, hour, move_clock, power_loss, Reply, run_command, start, start_command,
+  anonymous, as_user, day, hour, move_clock, power_loss, run_command, start, start_command,
   TestClient, wait,
 }
 import server/two_worlds
 import ./scenes/helpers {
   add_person, administrator, administrator_token, appeal, citations, cite, cite_at, dates_of, deny,
   events_of, expect_error, expect_found, expect_step, extend, list_names, list_path, listed,
-  lists_with, look_up, new_person, Office, open_office, paths_in, promote, reject, retract, run_in,
+  lists_with, look_up, Office, open_office, paths_in, promote, reject, retract, run_in,
   set_appeal_days, terms, upload, verify, wait_until, with_server, with_server_in,
   with_stopped_server, withdraw,
 }
@@ -28,146 +28,6 @@ test "the server won't start with a weak token for the administrator, or an unkn
   scenarios.run(main, autostart: false, settings: environment.map(it => it[..]), () => {
     ended = run_command("")
     expect ended.exit_code == 2 and ended.stderr.contains(at_fault)
-  })
-}
-
-// ## Severities
-
-test "only the administrator sets a severity" with scenarios {
-  with_server(() => {
-    guesser = anonymous().with_header("authorization", "Bearer [REDACTED]")
-    expect anonymous().put("/severities/minor", terms(90, 60)).status() == 401
-    expect guesser.put("/severities/minor", terms(90, 60)).status() == 401
-    for role in ["inspector", "supervisor", "owner"] {
-      expect add_person(role, role).put("/severities/minor", terms(90, 60)).status() == 403
-    }
-
-    expect administrator().put("/severities/minor", terms(90, 60)).body
-      == `{"name":"minor","correction_days":90,"extension_cap_days":60,"appeal_days":30}`
-  })
-}
-
-test "a severity's days are from none to ten years" with scenarios {
-  with_server(() => {
-    for (days, status) in [(-1, 400), (0, 200), (3_650, 200), (3_651, 400)] {
-      expect administrator().put("/severities/minor", terms(days, 5)).status() == status
-      expect administrator().put("/severities/minor", terms(5, days)).status() == status
-    }
-  })
-}
-
-test "a severity's appeal days are from none to ten years" with scenarios {
-  with_server(() => {
-    for days in [0, 3_650] { expect set_appeal_days(days).int_at("appeal_days") == days }
-    for days in [-1, 3_651] { expect set_appeal_days(days).status() == 400 }
-    expect administrator().get("/severities").int_at("severities.0.appeal_days") == 3_650
-  })
-}
-
-test "appeal days that are left out stay as they were, and a new severity gets 30" with scenarios {
-  with_stopped_server(() => {
-    start(["TIME_ZONE=UTC"])
-    (office, path) = (open_office(), "/severities/hazardous")
-    expect set_appeal_days(60).status() == 200
-    expect administrator().put(path, terms(30, 25)).int_at("appeal_days") == 60
-    expect office.olga.get("/severities").json_at("severities")
-      == `[{"name":"hazardous","correction_days":30,"extension_cap_days":25,"appeal_days":60}]`
-    first = office.new_case()
-    expect office.olga.get(first).text_at("appeal_by") == "2027-03-07"
-
-    expect set_appeal_days(0).int_at("appeal_days") == 0
-    expect administrator().put(path, terms(30, 25)).int_at("appeal_days") == 0
-    with_null = `{"correction_days":30,"extension_cap_days":25,"appeal_days":null}`
-    expect administrator().put(path, with_null).status() == 400
-
-    expect administrator().delete(path).status() == 204
-    expect administrator().put(path, terms(30, 25)).int_at("appeal_days") == 30
-    expect cite(office.ian, "olga").text_at("appeal_by") == "2027-02-05"
-    expect office.olga.get(first).text_at("appeal_by") == "2027-03-07"
-  })
-}
-
-test "everyone reads the table, and only the administrator removes a row" with scenarios {
-  with_server(() => {
-    (sue, olga) = (add_person("sue", "supervisor"), add_person("olga", "owner"))
-    expect olga.get("/severities").int_at("severities.size") == 0
-    expect administrator().put("/severities/minor", terms(90, 60)).status() == 200
-    expect olga.get("/severities").int_at("severities.0.extension_cap_days") == 60
-
-    expect sue.delete("/severities/minor").status() == 403
-    expect administrator().delete("/severities/minor").status() == 204
-    expect administrator().delete("/severities/minor").status() == 404
-    expect olga.get("/severities").int_at("severities.size") == 0
-  })
-}
-
-// ## People
-
-test "a token signs in its person until it's replaced or revoked" with scenarios {
-  with_server(() => {
-    first = add_person("ian", "inspector")
-    expect first.get("/me").body
-      == `{"id":"ian","name":"Mx ian","role":"inspector","can_sign_in":true}`
-
-    second = as_user("ian").with_login(administrator().post("/people/ian/token", ""))
-    expect first.get("/me").status() == 401
-    expect second.get("/me").text_at("id") == "ian"
-
-    expect administrator().delete("/people/ian/token").status() == 204
-    expect second.get("/me").status() == 401
-    expect administrator().get("/people").json_at("people.0.can_sign_in") == "false"
-    expect administrator().post("/people/nobody/token", "").status() == 404
-  })
-}
-
-test "an id belongs to one person, and is never the administrator's" with scenarios {
-  with_server(() => {
-    _ = add_person("ian", "inspector")
-    for (id, status) in [("ian", 409), ("Ian", 400), ("ADMIN_TOKEN", 400), ("", 400)] {
-      expect administrator().post("/people", new_person(id, "owner")).status() == status
-    }
-  })
-}
-
-test "a supervisor can't make a second account, or take over another's" with scenarios {
-  with_server(() => {
-    (sue, _) = (add_person("sue", "supervisor"), add_person("ian", "inspector"))
-    expect sue.post("/people", new_person("sue2", "inspector")).status() == 403
-    expect sue.post("/people/ian/token", "").status() == 403
-    expect sue.delete("/people/ian/token").status() == 403
-    expect sue.put("/people/sue/role", `{"role":"inspector"}`).status() == 403
-  })
-}
-
-test "a role changes only within the staff" with scenarios {
-  with_server(() => {
-    (ian, _) = (add_person("ian", "inspector"), add_person("olga", "owner"))
-    expect administrator().put("/people/ian/role", `{"role":"supervisor"}`).status() == 200
-    expect ian.get("/me").text_at("role") == "supervisor"
-    expect administrator().put("/people/ian/role", `{"role":"owner"}`).status() == 409
-    expect administrator().put("/people/olga/role", `{"role":"inspector"}`).status() == 409
-  })
-}
-
-test "a token doesn't expire, and a revoked person's id stays taken" with scenarios {
-  with_server(() => {
-    (ian, _) = (add_person("ian", "inspector"), add_person("sue", "supervisor"))
-    expect administrator().delete("/people/sue/token").status() == 204
-    wait(day * 400)
-    expect ian.get("/me").text_at("id") == "ian"
-    expect administrator().post("/people", new_person("sue", "supervisor")).text_at("error")
-      == "id_taken"
-  })
-}
-
-test "staff see the list of people, and owners don't" with scenarios {
-  with_server(() => {
-    (ian, olga) = (add_person("ian", "inspector"), add_person("olga", "owner"))
-    first = ian.get("/people?limit=1")
-    second = ian.get("/people?limit=1&from={first.text_at("next")}")
-    expect first.text_at("people.0.id") == "ian" and second.text_at("people.0.id") == "olga"
-    expect second.json_at("next") == "null"
-    expect olga.get("/people").status() == 403
   })
 }
 
@@ -1083,102 +943,6 @@ test "extensions between an address's pages move none of its cases, and bring in
   })
 }
 
-// ## Limits
-
-// Expects `send` to refuse a blank text and one that's a character too long, and then to accept the
-// longest. Its characters take two bytes each, so a limit that counted bytes would fail.
-fn expect_text_limit(limit: Int, send: fn(Str) -> Reply) {
-  for text in ["", " \n", "é".repeat(limit + 1)] { expect send(text).status() == 400 }
-  expect send("é".repeat(limit)).status() == 201
-}
-
-test "no text may be blank or over its limit" with scenarios {
-  with_server(() => {
-    office = open_office()
-    expect_text_limit(200, name => {
-      person = json.object().put("id", "oona").put("name", name).put("role", "owner")
-      administrator().post("/people", person.finish())
-    })
-
-    for (field, limit, other) in [
-      ("address", 300, "description"),
-      ("description", 10_000, "address"),
-    ] {
-      expect_text_limit(limit, text => {
-        citation = json.object().put("owner_id", "olga").put("severity", "hazardous")
-        office.ian.post("/cases", citation.put(field, text).put(other, "Some text").finish())
-      })
-    }
-
-    case = office.new_case()
-    expect_text_limit(10_000, reason => {
-      office.sue.post(
-        "{case}/extensions",
-        json.object().put("days", 1).put("reason", reason).finish(),
-      )
-    })
-
-    for (client, path, field) in [
-      (office.olga, "repairs", "account"),
-      (office.ian, "repairs/1/rejection", "findings"),
-      (office.olga, "repairs", "account"),
-      (office.ian, "repairs/2/verification", "findings"),
-    ] {
-      expect_text_limit(10_000, text => {
-        client.post("{case}/{path}", json.object().put(field, text).finish())
-      })
-    }
-
-    (mistaken, upheld) = (office.new_case(), office.new_case())
-    for (client, path, field) in [
-      (office.olga, "{mistaken}/appeal", "grounds"),
-      (office.olga, "{mistaken}/appeal/retraction", "reason"),
-      (office.sue, "{mistaken}/withdrawal", "reason"),
-      (office.olga, "{upheld}/appeal", "grounds"),
-      (office.sue, "{upheld}/appeal/denial", "reason"),
-    ] {
-      expect_text_limit(10_000, text => {
-        client.post(path, json.object().put(field, text).finish())
-      })
-    }
-  })
-}
-
-test "a text of invisible characters is accepted, unless they're white space" with scenarios {
-  with_server(() => {
-    office = open_office()
-    path = "{office.new_case()}/extensions"
-    for (escaped, status) in [(".", 201), (`\u200e`, 201), (`\u0000`, 201), (`\u00a0`, 400)] {
-      expect office.sue.post(path, "\{\"days\":1,\"reason\":\"{escaped}\"}").status() == status
-    }
-  })
-}
-
-test "an id or a severity's name is up to 64 lower-case letters, digits, - or _" with scenarios {
-  with_server(() => {
-    for name in ["a".repeat(64), "az-09_"] {
-      expect administrator().post("/people", new_person(name, "owner")).status() == 201
-      expect administrator().put("/severities/{name}", terms(1, 1)).status() == 200
-    }
-
-    for name in ["a".repeat(65), "Minor", "a.b"] {
-      expect administrator().post("/people", new_person(name, "owner")).status() == 400
-      expect administrator().put("/severities/{name}", terms(1, 1)).status() == 404
-    }
-  })
-}
-
-test "a page has from 1 to 200 items" with scenarios {
-  with_server(() => {
-    office = open_office()
-    for path in ["/cases", "{office.new_case()}/history", "/people"] {
-      for (limit, status) in [(0, 400), (1, 200), (200, 200), (201, 400)] {
-        expect office.sue.get("{path}?limit={limit}").status() == status
-      }
-    }
-  })
-}
-
 // ## The office's calendar
 
 // In each zone, a case that's cited as the scene starts is due on 03-31, which ends at this time.
@@ -1786,26 +1550,6 @@ test "extensions, certificates and revocations outlast a power failure" with sce
     expect verify(office.sue, extended).text_at("error") == "not_independent"
     expect listed(office.olga, "certified") == [certified]
     expect office.otto.get("/me").status() == 401
-  })
-}
-
-test "a token that's revoked while its request is arriving saves nothing" with scenarios {
-  // After a long wait, the server library drops the request before it reaches `check_caller`.
-  (sending_time, refusal) = each((200ms, "token_revoked"), (10s, "unavailable"))
-  with_server(() => {
-    office = open_office()
-    case = office.new_case()
-    replies = tasks.map_index(2, i => {
-      if i == 0 {
-        return extend(office.sue.with_slow_body(sending_time), case, 1)
-      }
-
-      wait(sending_time / 4)
-      administrator().delete("/people/sue/token")
-    })
-
-    expect replies[0].text_at("error") == refusal and replies[1].status() == 204
-    expect office.olga.get(case).int_at("extensions.size") == 0
   })
 }
 

@@ -1,0 +1,92 @@
+// People, their roles and their tokens.
+import tasks
+import server/scenarios { as_user, day, wait }
+import ./helpers { add_person, administrator, extend, new_person, open_office, with_server }
+
+test "a token signs in its person until it's replaced or revoked" with scenarios {
+  with_server(() => {
+    first = add_person("ian", "inspector")
+    expect first.get("/me").body
+      == `{"id":"ian","name":"Mx ian","role":"inspector","can_sign_in":true}`
+
+    second = as_user("ian").with_login(administrator().post("/people/ian/token", ""))
+    expect first.get("/me").status() == 401
+    expect second.get("/me").text_at("id") == "ian"
+
+    expect administrator().delete("/people/ian/token").status() == 204
+    expect second.get("/me").status() == 401
+    expect administrator().get("/people").json_at("people.0.can_sign_in") == "false"
+    expect administrator().post("/people/nobody/token", "").status() == 404
+  })
+}
+
+test "an id belongs to one person, and is never the administrator's" with scenarios {
+  with_server(() => {
+    _ = add_person("ian", "inspector")
+    for (id, status) in [("ian", 409), ("Ian", 400), ("ADMIN_TOKEN", 400), ("", 400)] {
+      expect administrator().post("/people", new_person(id, "owner")).status() == status
+    }
+  })
+}
+
+test "a supervisor can't make a second account, or take over another's" with scenarios {
+  with_server(() => {
+    (sue, _) = (add_person("sue", "supervisor"), add_person("ian", "inspector"))
+    expect sue.post("/people", new_person("sue2", "inspector")).status() == 403
+    expect sue.post("/people/ian/token", "").status() == 403
+    expect sue.delete("/people/ian/token").status() == 403
+    expect sue.put("/people/sue/role", `{"role":"inspector"}`).status() == 403
+  })
+}
+
+test "a role changes only within the staff" with scenarios {
+  with_server(() => {
+    (ian, _) = (add_person("ian", "inspector"), add_person("olga", "owner"))
+    expect administrator().put("/people/ian/role", `{"role":"supervisor"}`).status() == 200
+    expect ian.get("/me").text_at("role") == "supervisor"
+    expect administrator().put("/people/ian/role", `{"role":"owner"}`).status() == 409
+    expect administrator().put("/people/olga/role", `{"role":"inspector"}`).status() == 409
+  })
+}
+
+test "a token doesn't expire, and a revoked person's id stays taken" with scenarios {
+  with_server(() => {
+    (ian, _) = (add_person("ian", "inspector"), add_person("sue", "supervisor"))
+    expect administrator().delete("/people/sue/token").status() == 204
+    wait(day * 400)
+    expect ian.get("/me").text_at("id") == "ian"
+    expect administrator().post("/people", new_person("sue", "supervisor")).text_at("error")
+      == "id_taken"
+  })
+}
+
+test "staff see the list of people, and owners don't" with scenarios {
+  with_server(() => {
+    (ian, olga) = (add_person("ian", "inspector"), add_person("olga", "owner"))
+    first = ian.get("/people?limit=1")
+    second = ian.get("/people?limit=1&from={first.text_at("next")}")
+    expect first.text_at("people.0.id") == "ian" and second.text_at("people.0.id") == "olga"
+    expect second.json_at("next") == "null"
+    expect olga.get("/people").status() == 403
+  })
+}
+
+test "a token that's revoked while its request is arriving saves nothing" with scenarios {
+  // After a long wait, the server library drops the request before it reaches `check_caller`.
+  (sending_time, refusal) = each((200ms, "token_revoked"), (10s, "unavailable"))
+  with_server(() => {
+    office = open_office()
+    case = office.new_case()
+    replies = tasks.map_index(2, i => {
+      if i == 0 {
+        return extend(office.sue.with_slow_body(sending_time), case, 1)
+      }
+
+      wait(sending_time / 4)
+      administrator().delete("/people/sue/token")
+    })
+
+    expect replies[0].text_at("error") == refusal and replies[1].status() == 204
+    expect office.olga.get(case).int_at("extensions.size") == 0
+  })
+}
