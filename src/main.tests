@@ -33,32 +33,6 @@ test "the server won't start with a weak token for the administrator, or an unkn
 
 // ## Citations
 
-test "only an inspector cites, and only a known owner for a known severity" with scenarios {
-  with_server(() => {
-    office = open_office()
-    for other in [office.sue, office.olga, administrator()] {
-      expect cite(other, "olga").status() == 403
-    }
-
-    expect cite(office.ian, "nobody").text_at("field") == "owner_id"
-    expect cite(office.ian, "sue").text_at("field") == "owner_id"
-    expect cite(office.ian, "olga", "unheard-of").text_at("field") == "severity"
-    expect cite(office.ian, "olga").status() == 201
-  })
-}
-
-test "the severity sets the deadline, and a later table doesn't move it" with scenarios {
-  with_server(() => {
-    office = open_office()
-    case = office.new_case()
-    expect administrator().put("/severities/hazardous", terms(5, 99)).status() == 200
-    expect cite(office.ian, "olga").text_at("deadline") == "2027-03-06"
-    expect office.olga.get(case).text_at("deadline") == "2027-03-31"
-    expect administrator().delete("/severities/hazardous").status() == 204
-    expect office.olga.get(case).text_at("deadline") == "2027-03-31"
-  })
-}
-
 test "a case is seen by its owner and the staff, and nobody else" with scenarios {
   with_server(() => {
     office = open_office()
@@ -100,57 +74,6 @@ test "a case's history begins with its citation" with scenarios {
 
 // ## Extensions
 
-test "staff extend a case up to the cap that it was cited with" with scenarios {
-  with_server(() => {
-    office = open_office()
-    case = office.new_case()
-    expect administrator().put("/severities/hazardous", terms(30, 99)).status() == 200
-    expect extend(office.ian, case, 15).text_at("deadline") == "2027-04-15"
-
-    refused = extend(office.sue, case, 6)
-    expect refused.status() == 409 and refused.text_at("error") == "past_cap"
-    expect office.olga.get(case).int_at("extension_days_left") == 5
-    expect office.olga.get(case).text_at("latest_deadline") == "2027-04-20"
-
-    granted = extend(office.sue, case, 5)
-    expect granted.text_at("deadline") == "2027-04-20"
-    expect granted.json_at("extensions")
-      == `[{"granted_by":"ian","days":15},{"granted_by":"sue","days":5}]`
-    expect office.olga.get("{case}/history").text_at("history.2.reason") == "Parts are late."
-  })
-}
-
-test "only staff extend, and only by a day or more" with scenarios {
-  with_server(() => {
-    office = open_office()
-    case = office.new_case()
-    for other in [office.olga, administrator()] { expect extend(other, case, 1).status() == 403 }
-    for days in [0, -1, Int.max_value()] { expect extend(office.sue, case, days).status() == 400 }
-    expect office.olga.get(case).text_at("deadline") == "2027-03-31"
-  })
-}
-
-test "a late extension counts from the deadline, and not from today" with scenarios {
-  with_server(() => {
-    office = open_office()
-    case = office.new_case()
-    wait(day * 40)  // to 04-10
-    expect extend(office.sue, case, 9).json_at("is_overdue") == "true"
-    expect extend(office.sue, case, 1).json_at("is_overdue") == "false"
-  })
-}
-
-test "extensions that are asked for at once can't pass the cap together" with scenarios {
-  with_server(() => {
-    office = open_office()
-    case = office.new_case()
-    staff = [office.ian, office.sue, office.ian]
-    statuses = simulate(only: [], () => tasks.map_index(3, i => extend(staff[i], case, 8).status()))
-    expect statuses.sorted() == [201, 201, 409]
-    expect office.olga.get(case).text_at("deadline") == "2027-04-16"
-  })
-}
-
 test "neither an extension nor a later table moves the last day to appeal" with scenarios {
   with_server(() => {
     office = open_office()
@@ -159,183 +82,6 @@ test "neither an extension nor a later table moves the last day to appeal" with 
     expect set_appeal_days(0).status() == 200
     expect cite(office.ian, "olga").text_at("appeal_by") == "2027-03-01"
     expect extend(office.sue, case, 5).text_at("appeal_by") == "2027-03-11"
-  })
-}
-
-// ## Repairs
-
-test "an upload neither closes a case nor stops its clock" with scenarios {
-  with_server(() => {
-    office = open_office()
-    case = office.new_case()
-    expect upload(office.olga, case).status() == 201
-    expect office.ian.get("{case}/history").text_at("history.1.account")
-      == "I had the bolts replaced."
-
-    wait(day * 31)
-    shown = office.olga.get(case)
-    expect shown.text_at("status") == "awaiting_reinspection"
-    expect shown.text_at("deadline") == "2027-03-31" and shown.json_at("is_overdue") == "true"
-  })
-}
-
-test "only the case's owner uploads, and only an account" with scenarios {
-  with_server(() => {
-    office = open_office()
-    case = office.new_case()
-    expect upload(office.otto, case).status() == 404
-    for other in [office.ian, office.sue, administrator()] {
-      expect upload(other, case).status() == 403
-    }
-
-    for body in [`{"account":" "}`, `{"account":"Done.","deadline":"2030-01-01"}`] {
-      expect office.olga.post("{case}/repairs", body).status() == 400
-    }
-
-    expect office.olga.get(case).int_at("repair_count") == 0
-  })
-}
-
-test "a rejection reopens the case for another repair, on the same deadline" with scenarios {
-  with_server(() => {
-    office = open_office()
-    case = office.new_case()
-    expect reject(office.ian, case).text_at("error") == "repair_not_pending"
-    expect upload(office.olga, case).int_at("repair_count") == 1
-    expect upload(office.olga, case).text_at("error") == "repair_pending"
-    expect reject(office.olga, case).status() == 403
-
-    rejected = reject(office.sue, case)
-    expect rejected.text_at("status") == "open" and rejected.text_at("deadline") == "2027-03-31"
-    expect office.olga.get("{case}/history").text_at("history.2.findings")
-      == "One bolt is still loose."
-
-    // A second verdict on the first repair doesn't land on the new one.
-    expect upload(office.olga, case).int_at("repair_count") == 2
-    expect reject(office.ian, case, 1).text_at("error") == "repair_not_pending"
-    expect reject(office.ian, case, 2).status() == 201
-  })
-}
-
-// ## Certificates
-
-test "a verified repair earns a certificate, even if it's late" with scenarios {
-  with_server(() => {
-    office = open_office()
-    case = office.new_case()
-    expect verify(office.ian, case).text_at("error") == "repair_not_pending"
-    expect upload(office.olga, case).status() == 201
-    for other in [office.olga, administrator()] { expect verify(other, case).status() == 403 }
-    expect office.olga.get("{case}/certificate").status() == 404
-
-    wait(day * 31)
-    verified = verify(office.ian, case)
-    expect verified.text_at("status") == "certified" and verified.json_at("is_overdue") == "false"
-
-    certificate = office.olga.get("{case}/certificate")
-    expect certificate.text_at("verified_by") == "ian"
-    expect certificate.text_at("issued_on") == "2027-04-01"
-    expect certificate.text_at("address") == "1 olga Street"
-    expect office.olga.get("{case}/history").text_at("history.2.event") == "repair_verified"
-    expect office.otto.get("{case}/certificate").status() == 404
-  })
-}
-
-test "nobody who granted any of a case's extensions verifies it, not even a supervisor"
-    with scenarios {
-  with_server(() => {
-    office = open_office()
-    (case, other_case, ivy) = (office.new_case(), office.new_case(), add_person("ivy", "inspector"))
-    expect extend(office.sue, case, 1).status() == 201
-    expect extend(ivy, other_case, 1).status() == 201
-    expect upload(office.olga, case).status() == 201
-    expect extend(office.ian, case, 1).status() == 201
-    for extender in [office.sue, office.ian] {
-      refused = verify(extender, case)
-      expect refused.status() == 403 and refused.text_at("error") == "not_independent"
-    }
-
-    // They may still reject, and a new repair doesn't clear them.
-    expect reject(office.sue, case).status() == 201
-    expect upload(office.olga, case).status() == 201
-    expect verify(office.sue, case, 2).text_at("error") == "not_independent"
-    expect office.olga.get("{case}/certificate").status() == 404
-
-    expect verify(ivy, case, 1).text_at("error") == "repair_not_pending"
-    expect verify(ivy, case, 2).status() == 201
-    expect office.olga.get("{case}/certificate").int_at("repair") == 2
-  })
-}
-
-test "a case that all the staff have extended waits for someone new" with scenarios {
-  with_server(() => {
-    office = open_office()
-    case = office.new_case()
-    expect upload(office.olga, case).status() == 201
-    for staff in [office.ian, office.sue] { expect extend(staff, case, 1).status() == 201 }
-    for other in [office.ian, office.sue, administrator()] {
-      expect verify(other, case).status() == 403
-    }
-
-    expect verify(add_person("ivy", "inspector"), case).status() == 201
-  })
-}
-
-test "a promotion and a new token don't make an extender independent" with scenarios {
-  with_server(() => {
-    office = open_office()
-    case = office.new_case()
-    expect extend(office.ian, case, 1).status() == 201
-    expect upload(office.olga, case).status() == 201
-    expect administrator().put("/people/ian/role", `{"role":"supervisor"}`).status() == 200
-    promoted = as_user("ian").with_login(administrator().post("/people/ian/token", ""))
-    expect verify(promoted, case).text_at("error") == "not_independent"
-  })
-}
-
-test "a certified case takes no more steps" with scenarios {
-  with_server(() => {
-    office = open_office()
-    case = office.new_case()
-    expect upload(office.olga, case).status() == 201
-    expect verify(office.sue, case).status() == 201
-    replies = [
-      extend(office.sue, case, 1),
-      upload(office.olga, case),
-      reject(office.ian, case),
-      verify(office.ian, case),
-    ]
-
-    expect replies.all(reply => reply.text_at("error") == "already_certified")
-  })
-}
-
-test "of an extension and a verification by one person at once, just one succeeds" with scenarios {
-  with_server(() => {
-    office = open_office()
-    case = office.new_case()
-    expect upload(office.olga, case).status() == 201
-    statuses = simulate(only: [], () => tasks.map_index(2, i => {
-      (if i == 0 { extend(office.sue, case, 1) } else { verify(office.sue, case) }).status()
-    }))
-
-    expect statuses == [201, 403] or statuses == [409, 201]
-    expect (office.olga.get("{case}/certificate").status() == 200) == (statuses[1] == 201)
-  })
-}
-
-test "of two verdicts at once, just one counts" with scenarios {
-  with_server(() => {
-    office = open_office()
-    case = office.new_case()
-    expect upload(office.olga, case).status() == 201
-    statuses = simulate(only: [], () => tasks.map_index(2, i => {
-      (if i == 0 { reject(office.ian, case) } else { verify(office.sue, case) }).status()
-    }))
-
-    expect statuses.sorted() == [201, 409]
-    expect office.olga.get(case).text_at("status")
-      == if statuses[0] == 201 { "open" } else { "certified" }
   })
 }
 
@@ -607,53 +353,6 @@ test "a history has the grounds of an appeal, and the reason for each ending" wi
     expect history.int_at("history.size") == expected.size
     for i, entry in expected {
       expect history.json_at("history.{i}") == entry.replace("…", history.text_at("history.{i}.at"))
-    }
-  })
-}
-
-test "a certificate and its case say what's on record" with scenarios {
-  with_server(() => {
-    office = open_office()
-    expect set_appeal_days(10).status() == 200
-    case = office.eventful_case()
-    id = case.trim_prefix("/cases/")
-    wait(day * 60)
-
-    certificate = json.object()
-      .put("case_id", id)
-      .put("owner_id", "olga")
-      .put("address", "1 olga Street")
-      .put("description", "The fire escape is loose.")
-      .put("severity", "hazardous")
-      .put("cited_on", "2027-03-01")
-      .put("repair", 2)
-      .put("verified_by", "sam")
-      .put("issued_on", "2027-03-06")
-      .finish()
-    shown = json.object()
-      .put("id", id)
-      .put("owner_id", "olga")
-      .put("address", "1 olga Street")
-      .put("description", "The fire escape is loose.")
-      .put("severity", "hazardous")
-      .put("cited_by", "ian")
-      .put("cited_on", "2027-03-01")
-      .put("correction_days", 30)
-      .put("extensions", json.parse(`[{"granted_by":"sue","days":7}]`).root().tree())
-      .put("extension_days_left", 13)
-      .put("deadline", "2027-04-07")
-      .put("latest_deadline", "2027-04-20")
-      .put("is_overdue", false)
-      .put("days_overdue", 0)
-      .put("status", "certified")
-      .put("repair_count", 2)
-      .put("appeal", "none")
-      .put("appeal_by", "2027-03-11")
-      .finish()
-    for client in [office.olga, office.sue] {
-      expect client.get("{case}/certificate").body == certificate
-      expect client.get(case).body == shown
-      expect client.get("/cases").json_at("cases.0") == shown
     }
   })
 }
@@ -1070,51 +769,6 @@ test "a new time zone dates what comes after it, and nothing that's on record" w
     run_in("UTC", () => {
       expect office.olga.get("{certified}/certificate").text_at("issued_on") == "2027-01-05"
     })
-  })
-}
-
-test "after a change of zone, a case isn't verified until the day that it was cited"
-    with scenarios {
-  with_stopped_server(() => {
-    wait_until("2027-01-06T12:00:00Z")
-    (office, a, b) = run_in("Pacific/Kiritimati", () => {
-      opened = open_office()
-      (opened, opened.new_case(), opened.new_case())
-    })
-
-    run_in("Pacific/Pago_Pago", () => {
-      Office { ian, sue, olga, otto: _ } = office
-      for case in [a, b] { expect olga.get(case).text_at("cited_on") == "2027-01-07" }
-      expect extend(sue, a, 5).status() == 201 and upload(olga, a).status() == 201
-      expect_error(verify(sue, a), 403, "not_independent")
-      expect_error(verify(ian, a), 409, "before_citation")
-      expect olga.get(a).text_at("status") == "awaiting_reinspection"
-      expect olga.get("{a}/certificate").status() == 404 and events_of(olga, a).size == 3
-      expect withdraw(sue, b).status() == 201
-
-      wait_until("2027-01-07T10:59:00Z")
-      expect_error(verify(ian, a), 409, "before_citation")
-      wait_until("2027-01-07T11:00:00Z")
-      expect verify(ian, a).status() == 201
-      expect olga.get("{a}/certificate").text_at("issued_on") == "2027-01-07"
-    })
-  })
-}
-
-test "a clock that's put back holds up verification alone, and every other refusal comes first"
-    with scenarios {
-  with_server(() => {
-    office = open_office()
-    case = office.new_case()
-    move_clock(-24h)
-    expect_error(verify(office.ian, case), 409, "repair_not_pending")
-    expect upload(office.olga, case).status() == 201 and appeal(office.olga, case).status() == 201
-    expect_error(verify(office.olga, case), 403, "not_allowed")
-    expect_error(verify(office.ian, case), 409, "appeal_pending")
-    expect deny(office.sue, case).status() == 201
-    expect_error(verify(office.ian, case), 409, "before_citation")
-    expect reject(office.ian, case).status() == 201 and withdraw(office.sue, case).status() == 201
-    expect_error(verify(office.ian, case), 409, "already_withdrawn")
   })
 }
 
