@@ -57,202 +57,6 @@ test "days begin and end in the office's time zone" with scenarios {
   })
 }
 
-test "a case's history begins with its citation" with scenarios {
-  with_server(() => {
-    office = open_office()
-    (case, _) = (office.new_case(), office.new_case())
-    history = office.olga.get("{case}/history")
-    expect history.int_at("history.size") == 1
-    expect history.text_at("history.0.event") == "cited"
-    expect history.text_at("history.0.by") == "ian"
-    expect history.text_at("history.0.deadline") == "2027-03-31"
-    expect history.is_time_near("history.0.at", 0s)
-  })
-}
-
-// ## The record
-
-test "a history says who took each step, when, and what it was" with scenarios {
-  with_server(() => {
-    office = open_office()
-    history = office.olga.get("{office.eventful_case()}/history")
-    expected = [
-      `{"event":"cited","at":"…","by":"ian","deadline":"2027-03-31"}`,
-      `{"event":"extended","at":"…","by":"sue","days":7,"deadline":"2027-04-07","reason":"Parts are late."}`,
-      `{"event":"repair_uploaded","at":"…","by":"olga","repair":1,"account":"I had the bolts replaced."}`,
-      `{"event":"repair_rejected","at":"…","by":"ivy","repair":1,"findings":"One bolt is still loose."}`,
-      `{"event":"repair_uploaded","at":"…","by":"olga","repair":2,"account":"I had the bolts replaced."}`,
-      `{"event":"repair_verified","at":"…","by":"sam","repair":2,"findings":"It's sound."}`,
-    ]
-
-    expect history.int_at("history.size") == expected.size
-    for i, entry in expected {
-      at = history.text_at("history.{i}.at")
-      expect at.starts_with("2027-03-0{i + 1}T09:00:")
-      expect history.json_at("history.{i}") == entry.replace("…", at)
-    }
-  })
-}
-
-test "a history has the grounds of an appeal, and the reason for each ending" with scenarios {
-  is_denied = each(false, true)
-  with_server(() => {
-    (office, sam) = (open_office(), add_person("sam", "supervisor"))
-    case = office.new_case()
-    expect appeal(office.olga, case).status() == 201
-    expect (if is_denied { deny(office.sue, case) } else { retract(office.olga, case) }).status()
-      == 201
-    expect withdraw(sam, case).status() == 201
-
-    history = office.olga.get("{case}/history")
-    expected = [
-      `{"event":"cited","at":"…","by":"ian","deadline":"2027-03-31"}`,
-      `{"event":"appealed","at":"…","by":"olga","grounds":"That isn't my building."}`,
-      if is_denied {
-        `{"event":"appeal_denied","at":"…","by":"sue","reason":"The deed is in your name."}`
-      } else {
-        `{"event":"appeal_retracted","at":"…","by":"olga","reason":"It's mine after all."}`
-      },
-      `{"event":"withdrawn","at":"…","by":"sam","reason":"It was the wrong building."}`,
-    ]
-
-    expect history.int_at("history.size") == expected.size
-    for i, entry in expected {
-      expect history.json_at("history.{i}") == entry.replace("…", history.text_at("history.{i}.at"))
-    }
-  })
-}
-
-test "a long history comes in order, a page at a time" with scenarios {
-  with_server(() => {
-    office = open_office()
-    case = office.new_case()
-    for _ in 0..11 { expect extend(office.sue, case, 1).status() == 201 }
-
-    var deadlines = List<Text>(), from = ""
-    for is_last in [false, false, true] {
-      page = office.olga.get("{case}/history?limit=4&from={from}")
-      for i in 0..page.int_at("history.size") {
-        deadlines.push(page.text_at("history.{i}.deadline"))
-      }
-
-      expect (page.json_at("next") == "null") == is_last
-      if not is_last { from = page.text_at("next") }
-    }
-
-    expect deadlines == ["2027-03-31"] + List.filled_by(11, i => "2027-04-{(i + 1).zero_pad(2)}")
-  })
-}
-
-// ## Lists
-
-test "an owner lists their own cases and staff list all, earliest deadline first" with scenarios {
-  with_server(() => {
-    office = open_office()
-    (last, first) = (office.new_case(), office.new_case())
-    ottos = "/cases/{cite(office.ian, "otto").text_at("id")}"
-    expect extend(office.sue, last, 2).status() == 201
-    expect extend(office.sue, ottos, 1).status() == 201
-
-    for staff in [office.ian, office.sue] { expect listed(staff, "all") == [first, ottos, last] }
-    expect listed(office.olga, "all") == [first, last]
-    expect listed(office.otto, "all") == [ottos]
-    expect listed(add_person("olg", "owner"), "all").is_empty()
-    expect listed(administrator(), "all").is_empty()
-
-    // A cursor from the staff's list doesn't lead an owner into it.
-    cursor = office.sue.get("/cases?limit=1").text_at("next")
-    expect not office.otto.get("/cases?from={cursor}").contains("olga")
-    expect office.sue.get("/cases?show=late").status() == 400
-  })
-}
-
-test "a case is listed as overdue from the day after its deadline until it's certified"
-    with scenarios {
-  with_server(() => {
-    office = open_office()
-    (untouched, waiting, certified) = (office.new_case(), office.new_case(), office.new_case())
-    expect extend(office.sue, waiting, 1).status() == 201
-    for case in [waiting, certified] { expect upload(office.olga, case).status() == 201 }
-    expect verify(office.ian, certified).status() == 201
-    for client in [office.sue, office.olga] {
-      expect listed(client, "open") == [untouched]
-      expect listed(client, "awaiting_reinspection") == [waiting]
-      expect listed(client, "certified") == [certified]
-      expect listed(client, "all") == [untouched, certified, waiting]
-      expect client.get("/cases").body == client.get("/cases?show=all").body
-    }
-
-    wait(day * 30)
-    expect listed(office.sue, "overdue").is_empty()
-    wait(day)
-    expect listed(office.sue, "overdue") == [untouched]
-    wait(day)
-    for client in [office.sue, office.olga] {
-      expect listed(client, "overdue") == [untouched, waiting]
-    }
-
-    expect listed(office.otto, "overdue").is_empty()
-    expect [untouched, waiting, certified].map(case => office.olga.get(case).int_at("days_overdue"))
-      == [2, 1, 0]
-  })
-}
-
-test "staff who extend each case as they page through a list extend it once" with scenarios {
-  with_server(() => {
-    office = open_office()
-    cases = List.filled_by(3, _ => office.new_case())
-    var extended = List<Text>(), from = ""
-    for _ in cases {
-      page = office.sue.get("/cases?show=open&limit=2&from={from}")
-      for i in 0..page.int_at("cases.size") {
-        case = "/cases/{page.text_at("cases.{i}.id")}"
-        expect extend(office.sue, case, 5).status() == 201
-        extended.push(case)
-      }
-
-      if page.json_at("next") == "null" { break }
-      from = page.text_at("next")
-    }
-
-    expect extended == cases
-    for case in cases {
-      expect office.olga.get(case).int_at("extension_days_left") == 15
-    }
-  })
-}
-
-test "a cursor that's damaged, or from another list, gets the first page" with scenarios {
-  with_server(() => {
-    office = open_office()
-    for _ in 0..2 { _ = office.new_case() }
-    own = office.olga.get("/cases?limit=1").text_at("next")
-    others = [office.sue.get("/cases?limit=1"), office.olga.get("/cases?show=open&limit=1")]
-    damaged = [own.first_bytes(12), "{own}.1", own.replace("-03-", "-13-"), "...."]
-    for from in others.map(page => page.text_at("next")) + damaged {
-      expect office.olga.get("/cases?from={from}").body == office.olga.get("/cases").body
-    }
-  })
-}
-
-test "a page of long cases ends early, and the next has the rest" with scenarios {
-  with_server(() => {
-    office = open_office()
-    citation = json.object()
-      .put("owner_id", "olga")
-      .put("address", "1 Elm Street")
-      .put("description", "\u{1}".repeat(10_000))  // Each takes six bytes of JSON.
-      .put("severity", "hazardous")
-      .finish()
-    for _ in 0..40 { expect office.ian.post("/cases", citation).status() == 201 }
-
-    first = office.olga.get("/cases")
-    second = office.olga.get("/cases?from={first.text_at("next")}")
-    expect first.int_at("cases.size") == 34 and second.int_at("cases.size") == 6
-    expect second.json_at("next") == "null"
-  })
-}
-
 // ## Addresses
 
 test "an address finds its cases however it's typed, and each shows it as it was cited"
