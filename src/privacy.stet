@@ -1,6 +1,6 @@
 // Proves that asking about a case tells nobody but the staff anything of another owner's, not even
 // that it exists. Nothing calls this code. Lists walk an index, which a proof can't compare, so
-// main.tests tests those instead.
+// scenes/privacy.tests tests those instead.
 import error
 import time { Date }
 import server/http { SignedIn }
