@@ -3,7 +3,7 @@
 import io
 import server/scenarios { run_command, start_command }
 import ./scenes/helpers {
-  administrator_token, cite, dates_of, open_office, run_in, with_stopped_server,
+  administrator_token, cite, dates_of, open_office, path_of, run_in, with_stopped_server,
 }
 
 test "the server won't start with a weak token for the administrator, or an unknown zone"
@@ -63,7 +63,7 @@ test "a restart without a time zone is refused, and changes no file" with scenar
     expect data_files() == files
 
     run_in("America/Los_Angeles", () => {
-      expect office.olga.get("/cases/{cited.text_at("id")}").body == cited.body
+      expect office.olga.get(path_of(cited)).body == cited.body
     })
   })
 }

@@ -3,8 +3,8 @@ import tasks
 import server/scenarios { day, power_loss, start, TestClient, wait }
 import ./helpers {
   add_person, administrator, appeal, cite, deny, events_of, expect_error, expect_step, extend,
-  list_names, listed, lists_with, Office, open_office, promote, reject, retract, set_appeal_days,
-  terms, upload, verify, wait_until, with_server, with_stopped_server, withdraw,
+  list_names, listed, lists_with, Office, open_office, path_of, promote, reject, retract,
+  set_appeal_days, terms, upload, verify, wait_until, with_server, with_stopped_server, withdraw,
 }
 
 test "neither an extension nor a later table moves the last day to appeal" with scenarios {
@@ -209,7 +209,7 @@ test "appeals are won, lost, given up, made too late and decided late" with scen
       cited = cite(office.ian, "olga")
       expect_step(cited, "open", "none")
       expect cited.text_at("appeal_by") == "2027-01-16"
-      "/cases/{cited.text_at("id")}"
+      path_of(cited)
     }) else panic("there are five")
 
     office.win_appeal(ivy, sam, a)
@@ -220,7 +220,7 @@ test "appeals are won, lost, given up, made too late and decided late" with scen
     for days in [-1, 3_651] { expect set_appeal_days(days).status() == 400 }
     expect administrator().put("/severities/hazardous", terms(30, 20)).int_at("appeal_days") == 10
     expect set_appeal_days(0).int_at("appeal_days") == 0
-    f = "/cases/{cite(ivy, "otto").text_at("id")}"
+    f = path_of(cite(ivy, "otto"))
     expect [d, e, f].map(case => office.sue.get(case).text_at("appeal_by"))
       == ["2027-01-16", "2027-01-16", "2027-01-06"]
 

@@ -1,9 +1,8 @@
 // The office's time zone, and where its days begin and end.
-import time
 import server/scenarios { day, hour, wait }
 import ./helpers {
-  administrator, appeal, cite, dates_of, expect_error, extend, listed, open_office, reject, run_in,
-  terms, upload, verify, with_server_in, with_stopped_server,
+  administrator, appeal, cite, dates_of, expect_error, extend, listed, moment, open_office, path_of,
+  reject, run_in, terms, upload, verify, wait_until, with_server_in, with_stopped_server,
 }
 
 test "days begin and end in the office's time zone" with scenarios {
@@ -33,8 +32,8 @@ test "every reply changes its date at the office's midnight" with scenarios {
     office = open_office()
     expect administrator().put("/severities/minor", terms(29, 1)).status() == 200
     case = office.new_case()
-    extended = "/cases/{cite(office.ian, "otto", "minor").text_at("id")}"
-    day_ends = time.parse(midnight) else panic("that's a time")
+    extended = path_of(cite(office.ian, "otto", "minor"))
+    day_ends = moment(midnight)
     wait((if is_late { day_ends } else { day_ends - 1m }) - Clock.now())
     (today, days_overdue) = if is_late { ("2027-04-01", 1) } else { ("2027-03-31", 0) }
 
@@ -62,10 +61,9 @@ test "the time to appeal ends at the office's midnight" with scenarios {
   with_server_in(zone, () => {
     office = open_office()
     (in_time, too_late) = (office.new_case(), office.new_case())
-    day_ends = time.parse(midnight) else panic("that's a time")
-    wait(day_ends - 1m - Clock.now())
+    wait(moment(midnight) - 1m - Clock.now())
     expect appeal(office.olga, in_time).text_at("appeal_by") == "2027-03-31"
-    wait(day_ends - Clock.now())
+    wait_until(midnight)
     expect_error(appeal(office.olga, too_late), 409, "appeal_too_late")
   })
 }
@@ -79,7 +77,7 @@ test "a new time zone dates what comes after it, and nothing that's on record" w
 
     expect dates_of(cited) == ("2027-01-06", "2027-02-05")
 
-    case = "/cases/{cited.text_at("id")}"
+    case = path_of(cited)
     certified = run_in("America/Los_Angeles", () => {
       expect dates_of(office.olga.get(case)) == ("2027-01-06", "2027-02-05")
       later = office.new_case()

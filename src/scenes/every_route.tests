@@ -3,8 +3,8 @@ import server/access_test { Customer }
 import server/request_search
 import server/scenarios
 import ./helpers {
-  add_person, administrator, appeal, cite, deny, extend, reject, retract, terms, upload, verify,
-  with_server, withdraw,
+  add_person, administrator, appeal, cite, deny, extend, path_of, reject, retract, terms, upload,
+  verify, with_server, withdraw,
 }
 
 // Makes an owner, with a case at each step, and staff who may see every owner's.
@@ -16,7 +16,7 @@ fn set_up_owner(name: Str) -> Customer {
   promotion = administrator().put("/people/{name}-supervisor/role", `{"role":"supervisor"}`)
   expect promotion.status() == 200
   expect administrator().put("/people/{name}/role", `{"role":"owner"}`).status() == 200
-  cases = [0, 1, 2, 3].map(_ => "/cases/{cite(inspector, name).text_at("id")}")
+  cases = [0, 1, 2, 3].map(_ => path_of(cite(inspector, name)))
   (certified, waiting, withdrawn) = (cases[0], cases[1], cases[2])
   expect extend(supervisor, certified, 1).status() == 201
   expect upload(owner, certified).status() == 201

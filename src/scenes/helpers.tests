@@ -26,7 +26,7 @@ pub fn with_server_in(zone: Str, scene: fn()) {
 pub fn with_stopped_server(scene: fn()) {
   environment = ["ADMIN_TOKEN={administrator_token}", "PORT=8090", "DATA=records"]
   scenarios.run(main.main, autostart: false, settings: environment.map(it => it[..]), () => {
-    move_clock((time.parse("2027-01-06T07:10:00Z") else panic("that's a time")) - Clock.now())
+    set_clock("2027-01-06T07:10:00Z")
     scene()
   })
 }
@@ -41,9 +41,12 @@ pub fn run_in<T: Owned>(zone: Str, visit: fn() -> T) -> T {
   seen
 }
 
-pub fn wait_until(moment: Str) {
-  wait((time.parse(moment) else panic("that's a time")) - Clock.now())
-}
+pub fn moment(text: Str) -> Moment { time.parse(text) else panic("that's a time") }
+
+pub fn wait_until(text: Str) { wait(moment(text) - Clock.now()) }
+
+// Changes the date at once, without any time passing.
+pub fn set_clock(text: Str) { move_clock(moment(text) - Clock.now()) }
 
 // ## People
 
@@ -108,8 +111,13 @@ pub fn cite_at(by: TestClient, owner_id: Str, typed: Str, severity: Str = "hazar
   by.post("/cases", citation.finish())
 }
 
-// Cites Olga, and returns the case's path.
-pub fn Office.new_case(self) -> Text { "/cases/{cite(@ian, "olga").text_at("id")}" }
+pub fn case_path(id: Str) -> Text { "/cases/{id}" }
+
+// The path of the case that a reply shows.
+pub fn path_of(reply: Reply) -> Text { case_path(reply.text_at("id")) }
+
+// Cites an owner, and returns the case's path.
+pub fn Office.new_case(self, owner_id: Str = "olga") -> Text { path_of(cite(@ian, owner_id)) }
 
 // Cites a case at this address, and returns its path.
 pub fn Office.case_at(
@@ -118,7 +126,7 @@ pub fn Office.case_at(
   owner_id: Str = "olga",
   severity: Str = "hazardous",
 ) -> Text {
-  "/cases/{cite_at(@ian, owner_id, typed, severity).text_at("id")}"
+  path_of(cite_at(@ian, owner_id, typed, severity))
 }
 
 // ## Steps
@@ -205,7 +213,7 @@ pub fn list_path(show: Str, typed: Str?) -> Text {
 }
 
 pub fn paths_in(page: Reply) -> List<Text> {
-  List.filled_by(page.int_at("cases.size"), i => "/cases/{page.text_at("cases.{i}.id")}")
+  List.filled_by(page.int_at("cases.size"), i => case_path(page.text_at("cases.{i}.id")))
 }
 
 // Returns the paths of the cases in a list, which it reads two at a time.

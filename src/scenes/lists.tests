@@ -2,14 +2,14 @@
 import json
 import server/scenarios { day, wait }
 import ./helpers {
-  add_person, administrator, cite, extend, listed, open_office, upload, verify, with_server,
+  add_person, administrator, extend, listed, open_office, paths_in, upload, verify, with_server,
 }
 
 test "an owner lists their own cases and staff list all, earliest deadline first" with scenarios {
   with_server(() => {
     office = open_office()
     (last, first) = (office.new_case(), office.new_case())
-    ottos = "/cases/{cite(office.ian, "otto").text_at("id")}"
+    ottos = office.new_case("otto")
     expect extend(office.sue, last, 2).status() == 201
     expect extend(office.sue, ottos, 1).status() == 201
 
@@ -64,8 +64,7 @@ test "staff who extend each case as they page through a list extend it once" wit
     var extended = List<Text>(), from = ""
     for _ in cases {
       page = office.sue.get("/cases?show=open&limit=2&from={from}")
-      for i in 0..page.int_at("cases.size") {
-        case = "/cases/{page.text_at("cases.{i}.id")}"
+      for case in paths_in(page) {
         expect extend(office.sue, case, 5).status() == 201
         extended.push(case)
       }

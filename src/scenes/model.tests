@@ -8,9 +8,9 @@ import random
 import time { Date }
 import server/scenarios { day, hour, move_clock, power_loss, start, TestClient, wait }
 import ./helpers {
-  add_person, administrator, appeal, citations, cite_at, deny, extend, list_names, list_path,
-  listed, reject, retract, set_hazardous, terms, upload, verify, with_server, with_server_in,
-  withdraw,
+  add_person, administrator, appeal, case_path, citations, cite_at, deny, extend, list_names,
+  list_path, listed, reject, retract, set_hazardous, terms, upload, verify, with_server,
+  with_server_in, withdraw,
 }
 
 type Who = ian | ivy | sue | sam | olga | otto
@@ -246,7 +246,7 @@ fn Model.add_case(edit self, edit rng: random.Rng, who: Who, owner: Who) {
 }
 
 fn Model.send(edit self, who: Who, at: Int, request: Request) {
-  (client, path, today) = (copy @clients[Int(who)], "/cases/{@cases[at].id}", @today())
+  (client, path, today) = (copy @clients[Int(who)], case_path(@cases[at].id), @today())
   reply = match request {
     :extend(days) => extend(client, path, days)
     :upload => upload(client, path)
@@ -292,15 +292,15 @@ fn Model.compare(self, edit rng: random.Rng, who: Who) {
 
   building = rng.below(buildings.size)
   for show in list_names {
-    expect listed(client, show) == @list(who, show).map(case => "/cases/{case.id}")
+    expect listed(client, show) == @list(who, show).map(case => case_path(case.id))
     expect listed(client, show, type_address(edit rng, building))
-      == @list(who, show, building).map(case => "/cases/{case.id}")
+      == @list(who, show, building).map(case => case_path(case.id))
   }
 
   expect citations(client, type_address(edit rng, building)) == @citations(who, building)
 
   for case in @cases.filter(case => who.is_staff() or case.owner == who) {
-    path = "/cases/{case.id}"
+    path = case_path(case.id)
     expect json.decode<Standing>(client.get(path).body) == case.standing(today)
     expect json.decode<Steps>(client.get("{path}/history").body).history == case.steps
     certificate = client.get("{path}/certificate")

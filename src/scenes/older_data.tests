@@ -1,11 +1,10 @@
 // Data that earlier releases saved.
 import json
-import time
-import server/scenarios { as_user, move_clock, power_loss, start }
+import server/scenarios { as_user, power_loss, start }
 import ../main
 import ./helpers {
-  administrator, administrator_token, appeal, events_of, expect_error, expect_found, expect_step,
-  listed, lists_with, look_up, paths_in, withdraw,
+  administrator, administrator_token, appeal, case_path, events_of, expect_error, expect_found,
+  expect_step, listed, lists_with, look_up, paths_in, set_clock, withdraw,
 }
 
 // The last release without appeals saved these files on 2027-01-06, and they're unchanged but for
@@ -32,7 +31,7 @@ test "data from before appeals reads as it did, and has 30 days to appeal" with 
     settings: environment.map(it => it[..]),
     files: files_before_appeals,
     () => {
-      move_clock((time.parse("2027-02-05T23:00:00Z") else panic("that's a time")) - Clock.now())
+      set_clock("2027-02-05T23:00:00Z")
       start([])
       olga = as_user("olga").with_login(administrator().post("/people/olga/token", ""))
       sue = as_user("sue").with_login(administrator().post("/people/sue/token", ""))
@@ -79,14 +78,14 @@ test "cases from before addresses could be looked up are found and counted" with
       for id in ["sue", "olga"] {
         client = as_user(id).with_login(administrator().post("/people/{id}/token", ""))
         page = look_up(client, "5 ash rd")
-        expect_found(page, ["/cases/{open}", "/cases/{withdrawn}"], 1)
+        expect_found(page, [case_path(open), case_path(withdrawn)], 1)
         expect page.text_at("cases.0.address") == "5 Ash Rd"
         expect page.text_at("cases.1.address") == "5 ASH RD"
 
         // That release gave Sue this `next`, which still leads to her second page.
         if id == "sue" {
           expect paths_in(client.get("/cases?from=.all..2027-02-05.{open}"))
-            == ["/cases/{withdrawn}"]
+            == [case_path(withdrawn)]
         }
       }
     },
@@ -129,7 +128,7 @@ test "older pasted addresses are found, and a certificate from before its citati
     settings: environment.map(it => it[..]),
     files: files_with_pasted_addresses,
     () => {
-      move_clock((time.parse("2027-01-06T16:00:00Z") else panic("that's a time")) - Clock.now())
+      set_clock("2027-01-06T16:00:00Z")
       start([])
       sue = as_user("sue").with_login(administrator().post("/people/sue/token", ""))
       cases = listed(sue, "all")

@@ -3,7 +3,7 @@ import server/scenarios { anonymous, day, wait }
 import server/two_worlds
 import ./helpers {
   add_person, administrator, appeal, cite, cite_at, extend, list_names, list_path, open_office,
-  retract, upload, verify, with_server, withdraw,
+  path_of, retract, upload, verify, with_server, withdraw,
 }
 
 test "a case is seen by its owner and the staff, and nobody else" with scenarios {
@@ -38,13 +38,13 @@ test "another owner can't tell how far Olga's case has come" with scenarios {
   status = each("open", "awaiting_reinspection", "certified", "appealed", "withdrawn")
   two_worlds.run(with_server, worlds => {
     (office, sam) = (open_office(), add_person("sam", "supervisor"))
-    ottos = "/cases/{cite(office.ian, "otto").text_at("id")}"
+    ottos = office.new_case("otto")
     expect extend(office.sue, ottos, 1).status() == 201
     expect appeal(office.otto, ottos).status() == 201
     expect retract(office.otto, ottos).status() == 201
     _ = worlds.secretly(owner: office.olga, outsiders: [office.otto, anonymous()], () => {
       cited = cite(office.ian, "olga")
-      case = "/cases/{cited.text_at("id")}"
+      case = path_of(cited)
       expect extend(office.sue, case, 1).status() == 201
       if status != "open" { expect upload(office.olga, case).status() == 201 }
       if status == "certified" { expect verify(office.ian, case).status() == 201 }
@@ -54,7 +54,7 @@ test "another owner can't tell how far Olga's case has come" with scenarios {
     })
 
     // Otto is cited both before and after her, he appeals, and his cases fall overdue.
-    expect appeal(office.otto, "/cases/{cite(office.ian, "otto").text_at("id")}").status() == 201
+    expect appeal(office.otto, office.new_case("otto")).status() == 201
     wait(day * 60)
     for show in list_names {
       worlds.also_get(["/cases?show={show}&limit=1", "/cases?show={show}&limit=2"])
@@ -69,7 +69,7 @@ test "another owner can't tell that Olga was cited at their own address" with sc
     _ = office.case_at("9 Oak Ave", "otto")
     _ = worlds.secretly(owner: office.olga, outsiders: [office.otto, anonymous()], () => {
       cited = cite_at(office.ian, "olga", "9 oak ave")
-      case = "/cases/{cited.text_at("id")}"
+      case = path_of(cited)
       expect extend(office.sue, case, 1).status() == 201
       if is_withdrawn { expect withdraw(sam, case).status() == 201 }
       cited
