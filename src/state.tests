@@ -188,11 +188,15 @@ test "only its owner uploads a case's repair" {
   }
 }
 
+fn after_rejection(take case: Case) -> Case {
+  case.reject(case.repair_count)
+  case
+}
+
 test "nothing that an owner does closes a case or moves its deadline" {
   rule = "nothing that an owner does closes a case or moves its deadline"
   waiting = repaired(Case(citation))
-  var rejected = copy waiting
-  rejected.reject(1)
+  rejected = after_rejection(waiting)
   expect broken_by_case("sue", waiting, rejected, event: :repair_rejected(1, "Loose.")) is none
   expect broken_by_case("olga", waiting, rejected) == rule
   expect broken_by_case("olga", waiting, verified_by("olga", waiting)) == rule
@@ -216,10 +220,7 @@ test "staff who granted no extension verify an uploaded repair, in their own nam
   expect broken_by_case("sue", waiting, verified_by("ian", waiting)) == rule
   expect broken_by_case("ian", waiting, verified_by("otto", waiting)) == rule
   expect broken_by_case("ian", none, verified_by("ian", repaired(Case(citation)))) == rule
-
-  var rejected = copy waiting
-  rejected.reject(1)
-  expect broken_by_case("ian", rejected, verified_by("ian", waiting)) == rule
+  expect broken_by_case("ian", after_rejection(waiting), verified_by("ian", waiting)) == rule
 }
 
 test "no certificate issues before the day of its citation" {
@@ -234,7 +235,7 @@ test "a citation or a certificate has the office's date" {
   rule = "a citation or a certificate has the office's date"
   waiting = repaired(cited_on(day(-1)))
   for wrong_day in [day(-1), day(1)] {
-    expect broken_by_case("ian", none, Case(Citation { ..citation, cited_on: wrong_day })) == rule
+    expect broken_by_case("ian", none, cited_on(wrong_day)) == rule
 
     var misdated = copy waiting
     misdated.verify(1, "ian", wrong_day)
@@ -327,11 +328,6 @@ test "an appeal ends only by its owner's retraction or an independent supervisor
 }
 
 const agreement = "a new history entry comes next, and says what happened to its case"
-
-fn after_rejection(take case: Case) -> Case {
-  case.reject(case.repair_count)
-  case
-}
 
 // Each kind of event, with the right numbers for the steps below and with wrong ones.
 fn events() -> List<Event> {

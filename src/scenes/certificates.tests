@@ -1,18 +1,18 @@
 // Verifying a repair, and the certificate that it earns.
 import json
 import tasks
-import server/scenarios { as_user, day, move_clock, wait }
+import server/scenarios { day, move_clock, wait }
 import ./helpers {
   add_person, administrator, appeal, deny, events_of, expect_error, extend, Office, open_office,
-  reject, run_in, set_appeal_days, upload, verify, wait_until, with_server, with_stopped_server,
-  withdraw,
+  promote, reject, run_in, set_appeal_days, upload, verify, wait_until, with_new_token, with_server,
+  with_stopped_server, withdraw,
 }
 
 test "a verified repair earns a certificate, even if it's late" with scenarios {
   with_server(() => {
     office = open_office()
     case = office.new_case()
-    expect verify(office.ian, case).text_at("error") == "repair_not_pending"
+    expect_error(verify(office.ian, case), 409, "repair_not_pending")
     expect upload(office.olga, case).status() == 201
     for other in [office.olga, administrator()] { expect verify(other, case).status() == 403 }
     expect office.olga.get("{case}/certificate").status() == 404
@@ -106,17 +106,16 @@ test "nobody who granted any of a case's extensions verifies it, not even a supe
     expect upload(office.olga, case).status() == 201
     expect extend(office.ian, case, 1).status() == 201
     for extender in [office.sue, office.ian] {
-      refused = verify(extender, case)
-      expect refused.status() == 403 and refused.text_at("error") == "not_independent"
+      expect_error(verify(extender, case), 403, "not_independent")
     }
 
     // They may still reject, and a new repair doesn't clear them.
     expect reject(office.sue, case).status() == 201
     expect upload(office.olga, case).status() == 201
-    expect verify(office.sue, case, 2).text_at("error") == "not_independent"
+    expect_error(verify(office.sue, case, 2), 403, "not_independent")
     expect office.olga.get("{case}/certificate").status() == 404
 
-    expect verify(ivy, case, 1).text_at("error") == "repair_not_pending"
+    expect_error(verify(ivy, case, 1), 409, "repair_not_pending")
     expect verify(ivy, case, 2).status() == 201
     expect office.olga.get("{case}/certificate").int_at("repair") == 2
   })
@@ -142,9 +141,9 @@ test "a promotion and a new token don't make an extender independent" with scena
     case = office.new_case()
     expect extend(office.ian, case, 1).status() == 201
     expect upload(office.olga, case).status() == 201
-    expect administrator().put("/people/ian/role", `{"role":"supervisor"}`).status() == 200
-    promoted = as_user("ian").with_login(administrator().post("/people/ian/token", ""))
-    expect verify(promoted, case).text_at("error") == "not_independent"
+    promote("ian")
+    promoted = with_new_token("ian")
+    expect_error(verify(promoted, case), 403, "not_independent")
   })
 }
 

@@ -3,8 +3,8 @@ import server/access_test { Customer }
 import server/request_search
 import server/scenarios
 import ./helpers {
-  add_person, administrator, appeal, cite, deny, extend, path_of, reject, retract, terms, upload,
-  verify, with_server, withdraw,
+  add_person, administrator, appeal, cite, deny, extend, path_of, promote, reject, retract,
+  set_role, terms, upload, verify, with_server, withdraw,
 }
 
 // Makes an owner, with a case at each step, and staff who may see every owner's.
@@ -13,9 +13,8 @@ fn set_up_owner(name: Str) -> Customer {
   owner = add_person(name, "owner")
   inspector = add_person("{name}-inspector", "inspector")
   supervisor = add_person("{name}-supervisor", "inspector")
-  promotion = administrator().put("/people/{name}-supervisor/role", `{"role":"supervisor"}`)
-  expect promotion.status() == 200
-  expect administrator().put("/people/{name}/role", `{"role":"owner"}`).status() == 200
+  promote("{name}-supervisor")
+  expect set_role(name, "owner").status() == 200
   cases = [0, 1, 2, 3].map(_ => path_of(cite(inspector, name)))
   (certified, waiting, withdrawn) = (cases[0], cases[1], cases[2])
   expect extend(supervisor, certified, 1).status() == 201

@@ -1,7 +1,7 @@
 // Granting more time, up to the cap.
 import tasks
 import server/scenarios { day, wait }
-import ./helpers { administrator, extend, open_office, terms, with_server }
+import ./helpers { administrator, expect_error, extend, open_office, terms, with_server }
 
 test "staff extend a case up to the cap that it was cited with" with scenarios {
   with_server(() => {
@@ -10,8 +10,7 @@ test "staff extend a case up to the cap that it was cited with" with scenarios {
     expect administrator().put("/severities/hazardous", terms(30, 99)).status() == 200
     expect extend(office.ian, case, 15).text_at("deadline") == "2027-04-15"
 
-    refused = extend(office.sue, case, 6)
-    expect refused.status() == 409 and refused.text_at("error") == "past_cap"
+    expect_error(extend(office.sue, case, 6), 409, "past_cap")
     expect office.olga.get(case).int_at("extension_days_left") == 5
     expect office.olga.get(case).text_at("latest_deadline") == "2027-04-20"
 

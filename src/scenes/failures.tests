@@ -2,8 +2,8 @@
 import tasks
 import server/scenarios { power_loss, start }
 import ./helpers {
-  administrator, appeal, events_of, expect_error, extend, listed, open_office, upload, verify,
-  with_server, withdraw,
+  appeal, events_of, expect_error, extend, listed, open_office, revoke, upload, verify, with_server,
+  withdraw,
 }
 
 test "whatever fails, an acknowledged extension is kept and a retry doesn't grant it twice"
@@ -58,14 +58,14 @@ test "extensions, certificates and revocations outlast a power failure" with sce
     expect extend(office.sue, extended, 20).status() == 201
     for case in [extended, certified] { expect upload(office.olga, case).status() == 201 }
     expect verify(office.sue, certified).status() == 201
-    expect administrator().delete("/people/otto/token").status() == 204
+    revoke("otto")
     certificate = office.olga.get("{certified}/certificate").body
 
     power_loss()
     start([])
     expect office.olga.get("{certified}/certificate").body == certificate
-    expect extend(office.ian, extended, 1).text_at("error") == "past_cap"
-    expect verify(office.sue, extended).text_at("error") == "not_independent"
+    expect_error(extend(office.ian, extended, 1), 409, "past_cap")
+    expect_error(verify(office.sue, extended), 403, "not_independent")
     expect listed(office.olga, "certified") == [certified]
     expect office.otto.get("/me").status() == 401
   })

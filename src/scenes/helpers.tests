@@ -62,9 +62,20 @@ pub fn add_person(id: Str, role: Str) -> TestClient {
   as_user(id).with_login(administrator().post("/people", new_person(id, role)))
 }
 
-pub fn promote(id: Str) {
-  expect administrator().put("/people/{id}/role", `{"role":"supervisor"}`).status() == 200
+// Replaces a person's token, and signs them in with the new one.
+pub fn with_new_token(id: Str) -> TestClient {
+  as_user(id).with_login(administrator().post("/people/{id}/token", ""))
 }
+
+pub fn revoke(id: Str) {
+  expect administrator().delete("/people/{id}/token").status() == 204
+}
+
+pub fn set_role(id: Str, role: Str) -> Reply {
+  administrator().put("/people/{id}/role", json.object().put("role", role).finish())
+}
+
+pub fn promote(id: Str) { expect set_role(id, "supervisor").status() == 200 }
 
 // ## Severities
 

@@ -9,7 +9,7 @@ import time { Date }
 import server/scenarios { day, hour, move_clock, power_loss, start, TestClient, wait }
 import ./helpers {
   add_person, administrator, appeal, case_path, citations, cite_at, deny, extend, list_names,
-  list_path, listed, reject, retract, set_hazardous, terms, upload, verify, with_server,
+  list_path, listed, reject, retract, set_hazardous, set_role, terms, upload, verify, with_server,
   with_server_in, withdraw,
 }
 
@@ -216,8 +216,7 @@ fn Model.set_terms(edit self, correction_days: Int, cap: Int, appeal_days: Int?)
 // Makes an inspector a supervisor, or a supervisor an inspector.
 fn Model.switch_role(edit self, who: Who) {
   role = if @roles[Int(who)] == "inspector" { "supervisor" } else { "inspector" }
-  body = json.object().put("role", role).finish()
-  expect administrator().put("/people/{who.name}/role", body).status() == 200
+  expect set_role(who.name, role).status() == 200
   @roles[Int(who)] = role
 }
 

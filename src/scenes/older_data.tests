@@ -1,10 +1,10 @@
 // Data that earlier releases saved.
 import json
-import server/scenarios { as_user, power_loss, start }
+import server/scenarios { power_loss, start }
 import ../main
 import ./helpers {
-  administrator, administrator_token, appeal, case_path, events_of, expect_error, expect_found,
-  expect_step, listed, lists_with, look_up, paths_in, set_clock, withdraw,
+  administrator_token, appeal, case_path, events_of, expect_error, expect_found, expect_step,
+  listed, lists_with, look_up, paths_in, set_clock, with_new_token, withdraw,
 }
 
 // The last release without appeals saved these files on 2027-01-06, and they're unchanged but for
@@ -33,8 +33,8 @@ test "data from before appeals reads as it did, and has 30 days to appeal" with 
     () => {
       set_clock("2027-02-05T23:00:00Z")
       start([])
-      olga = as_user("olga").with_login(administrator().post("/people/olga/token", ""))
-      sue = as_user("sue").with_login(administrator().post("/people/sue/token", ""))
+      olga = with_new_token("olga")
+      sue = with_new_token("sue")
       expect olga.get("/severities").json_at("severities")
         == `[{"name":"hazardous","correction_days":30,"extension_cap_days":20,"appeal_days":30}]`
 
@@ -76,7 +76,7 @@ test "cases from before addresses could be looked up are found and counted" with
     () => {
       (open, withdrawn) = ("066463f436a9f861126c0e780d120131", "066463f436d8d8788006a62734094ab2")
       for id in ["sue", "olga"] {
-        client = as_user(id).with_login(administrator().post("/people/{id}/token", ""))
+        client = with_new_token(id)
         page = look_up(client, "5 ash rd")
         expect_found(page, [case_path(open), case_path(withdrawn)], 1)
         expect page.text_at("cases.0.address") == "5 Ash Rd"
@@ -130,7 +130,7 @@ test "older pasted addresses are found, and a certificate from before its citati
     () => {
       set_clock("2027-01-06T16:00:00Z")
       start([])
-      sue = as_user("sue").with_login(administrator().post("/people/sue/token", ""))
+      sue = with_new_token("sue")
       cases = listed(sue, "all")
       expect cases.size == 4
       for i, case in cases {

@@ -1,7 +1,10 @@
 // People, their roles and their tokens.
 import tasks
-import server/scenarios { as_user, day, wait }
-import ./helpers { add_person, administrator, extend, new_person, open_office, with_server }
+import server/scenarios { day, wait }
+import ./helpers {
+  add_person, administrator, expect_error, extend, new_person, open_office, promote, revoke,
+  set_role, with_new_token, with_server,
+}
 
 test "a token signs in its person until it's replaced or revoked" with scenarios {
   with_server(() => {
@@ -9,11 +12,11 @@ test "a token signs in its person until it's replaced or revoked" with scenarios
     expect first.get("/me").body
       == `{"id":"ian","name":"Mx ian","role":"inspector","can_sign_in":true}`
 
-    second = as_user("ian").with_login(administrator().post("/people/ian/token", ""))
+    second = with_new_token("ian")
     expect first.get("/me").status() == 401
     expect second.get("/me").text_at("id") == "ian"
 
-    expect administrator().delete("/people/ian/token").status() == 204
+    revoke("ian")
     expect second.get("/me").status() == 401
     expect administrator().get("/people").json_at("people.0.can_sign_in") == "false"
     expect administrator().post("/people/nobody/token", "").status() == 404
@@ -42,21 +45,20 @@ test "a supervisor can't make a second account, or take over another's" with sce
 test "a role changes only within the staff" with scenarios {
   with_server(() => {
     (ian, _) = (add_person("ian", "inspector"), add_person("olga", "owner"))
-    expect administrator().put("/people/ian/role", `{"role":"supervisor"}`).status() == 200
+    promote("ian")
     expect ian.get("/me").text_at("role") == "supervisor"
-    expect administrator().put("/people/ian/role", `{"role":"owner"}`).status() == 409
-    expect administrator().put("/people/olga/role", `{"role":"inspector"}`).status() == 409
+    expect set_role("ian", "owner").status() == 409
+    expect set_role("olga", "inspector").status() == 409
   })
 }
 
 test "a token doesn't expire, and a revoked person's id stays taken" with scenarios {
   with_server(() => {
     (ian, _) = (add_person("ian", "inspector"), add_person("sue", "supervisor"))
-    expect administrator().delete("/people/sue/token").status() == 204
+    revoke("sue")
     wait(day * 400)
     expect ian.get("/me").text_at("id") == "ian"
-    expect administrator().post("/people", new_person("sue", "supervisor")).text_at("error")
-      == "id_taken"
+    expect_error(administrator().post("/people", new_person("sue", "supervisor")), 409, "id_taken")
   })
 }
 

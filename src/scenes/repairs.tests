@@ -1,6 +1,6 @@
 // Uploading a repair, and rejecting it.
 import server/scenarios { day, wait }
-import ./helpers { administrator, open_office, reject, upload, with_server }
+import ./helpers { administrator, expect_error, open_office, reject, upload, with_server }
 
 test "an upload neither closes a case nor stops its clock" with scenarios {
   with_server(() => {
@@ -38,9 +38,9 @@ test "a rejection reopens the case for another repair, on the same deadline" wit
   with_server(() => {
     office = open_office()
     case = office.new_case()
-    expect reject(office.ian, case).text_at("error") == "repair_not_pending"
+    expect_error(reject(office.ian, case), 409, "repair_not_pending")
     expect upload(office.olga, case).int_at("repair_count") == 1
-    expect upload(office.olga, case).text_at("error") == "repair_pending"
+    expect_error(upload(office.olga, case), 409, "repair_pending")
     expect reject(office.olga, case).status() == 403
 
     rejected = reject(office.sue, case)
@@ -50,7 +50,7 @@ test "a rejection reopens the case for another repair, on the same deadline" wit
 
     // A second verdict on the first repair doesn't land on the new one.
     expect upload(office.olga, case).int_at("repair_count") == 2
-    expect reject(office.ian, case, 1).text_at("error") == "repair_not_pending"
+    expect_error(reject(office.ian, case, 1), 409, "repair_not_pending")
     expect reject(office.ian, case, 2).status() == 201
   })
 }
