@@ -1,10 +1,26 @@
 // Data that earlier releases saved.
 import json
-import server/scenarios { power_loss, start }
+import server/scenarios { power_loss, start, TestClient }
 import ../main
 import ./helpers {
   administrator_token, appeal, case_path, events_of, expect_error, expect_found, expect_step,
   listed, lists_with, look_up, paths_in, set_clock, with_new_token, withdraw,
+}
+
+// Starts the server on these files at the time `now`, and gives the scene Sue and Olga, signed in.
+fn with_older_data(files: [(Str, [u8])], now: Str, scene: fn(TestClient, TestClient)) {
+  environment = ["ADMIN_TOKEN={administrator_token}", "TIME_ZONE=UTC"]
+  scenarios.run(
+    main.main,
+    autostart: false,
+    settings: environment.map(it => it[..]),
+    files: files,
+    () => {
+      set_clock(now)
+      start([])
+      scene(with_new_token("sue"), with_new_token("olga"))
+    },
+  )
 }
 
 // The last release without appeals saved these files on 2027-01-06, and they're unchanged but for
@@ -24,43 +40,32 @@ const shown_before_appeals = [
 ]
 
 test "data from before appeals reads as it did, and has 30 days to appeal" with scenarios {
-  environment = ["ADMIN_TOKEN={administrator_token}", "TIME_ZONE=UTC"]
-  scenarios.run(
-    main.main,
-    autostart: false,
-    settings: environment.map(it => it[..]),
-    files: files_before_appeals,
-    () => {
-      set_clock("2027-02-05T23:00:00Z")
-      start([])
-      olga = with_new_token("olga")
-      sue = with_new_token("sue")
-      expect olga.get("/severities").json_at("severities")
-        == `[{"name":"hazardous","correction_days":30,"extension_cap_days":20,"appeal_days":30}]`
+  with_older_data(files_before_appeals, "2027-02-05T23:00:00Z", (sue, olga) => {
+    expect olga.get("/severities").json_at("severities")
+      == `[{"name":"hazardous","correction_days":30,"extension_cap_days":20,"appeal_days":30}]`
 
-      [open, certified] = listed(olga, "all") else panic("there are two")
-      for i, case in [open, certified] {
-        (shown, history) = shown_before_appeals[i]
-        expect olga.get(case).body
-          == shown.trim_suffix("}") + `,"appeal":"none","appeal_by":"2027-02-05"}`
-        expect olga.get("{case}/history").body == history
-      }
+    [open, certified] = listed(olga, "all") else panic("there are two")
+    for i, case in [open, certified] {
+      (shown, history) = shown_before_appeals[i]
+      expect olga.get(case).body
+        == shown.trim_suffix("}") + `,"appeal":"none","appeal_by":"2027-02-05"}`
+      expect olga.get("{case}/history").body == history
+    }
 
-      expect olga.get("{certified}/certificate").text_at("issued_on") == "2027-01-06"
-      for client in [olga, sue] {
-        expect lists_with(client, open) == ["all", "open"]
-        expect lists_with(client, certified) == ["all", "certified"]
-      }
+    expect olga.get("{certified}/certificate").text_at("issued_on") == "2027-01-06"
+    for client in [olga, sue] {
+      expect lists_with(client, open) == ["all", "open"]
+      expect lists_with(client, certified) == ["all", "certified"]
+    }
 
-      expect_error(appeal(olga, certified), 409, "already_certified")
-      expect_step(appeal(olga, open), "open", "pending")
-      expect_step(withdraw(sue, open), "withdrawn", "granted")
-      power_loss()
-      start([])
-      expect events_of(olga, open) == ["cited", "appealed", "withdrawn"]
-      expect lists_with(sue, open) == ["all", "withdrawn"]
-    },
-  )
+    expect_error(appeal(olga, certified), 409, "already_certified")
+    expect_step(appeal(olga, open), "open", "pending")
+    expect_step(withdraw(sue, open), "withdrawn", "granted")
+    power_loss()
+    start([])
+    expect events_of(olga, open) == ["cited", "appealed", "withdrawn"]
+    expect lists_with(sue, open) == ["all", "withdrawn"]
+  })
 }
 
 // The last release that ignored `address` saved these files on 2027-01-06, and they too have only
@@ -68,28 +73,18 @@ test "data from before appeals reads as it did, and has 30 days to appeal" with 
 const files_before_addresses = embed "../../test/before_addresses/"
 
 test "cases from before addresses could be looked up are found and counted" with scenarios {
-  environment = ["ADMIN_TOKEN={administrator_token}", "TIME_ZONE=UTC"]
-  scenarios.run(
-    main.main,
-    settings: environment.map(it => it[..]),
-    files: files_before_addresses,
-    () => {
-      (open, withdrawn) = ("066463f436a9f861126c0e780d120131", "066463f436d8d8788006a62734094ab2")
-      for id in ["sue", "olga"] {
-        client = with_new_token(id)
-        page = look_up(client, "5 ash rd")
-        expect_found(page, [case_path(open), case_path(withdrawn)], 1)
-        expect page.text_at("cases.0.address") == "5 Ash Rd"
-        expect page.text_at("cases.1.address") == "5 ASH RD"
+  with_older_data(files_before_addresses, "2027-03-01T09:00:00Z", (sue, olga) => {
+    (open, withdrawn) = ("066463f436a9f861126c0e780d120131", "066463f436d8d8788006a62734094ab2")
+    for client in [sue, olga] {
+      page = look_up(client, "5 ash rd")
+      expect_found(page, [case_path(open), case_path(withdrawn)], 1)
+      expect page.text_at("cases.0.address") == "5 Ash Rd"
+      expect page.text_at("cases.1.address") == "5 ASH RD"
+    }
 
-        // That release gave Sue this `next`, which still leads to her second page.
-        if id == "sue" {
-          expect paths_in(client.get("/cases?from=.all..2027-02-05.{open}"))
-            == [case_path(withdrawn)]
-        }
-      }
-    },
-  )
+    // That release gave Sue this `next`, which still leads to her second page.
+    expect paths_in(sue.get("/cases?from=.all..2027-02-05.{open}")) == [case_path(withdrawn)]
+  })
 }
 
 // The last release that compared invisible characters saved these files on 2027-01-06, and they too
@@ -121,29 +116,19 @@ fn tree(json_text: Str) -> json.Tree { json.parse(json_text).root().tree() }
 
 test "older pasted addresses are found, and a certificate from before its citation stays as it is"
     with scenarios {
-  environment = ["ADMIN_TOKEN={administrator_token}", "TIME_ZONE=UTC"]
-  scenarios.run(
-    main.main,
-    autostart: false,
-    settings: environment.map(it => it[..]),
-    files: files_with_pasted_addresses,
-    () => {
-      set_clock("2027-01-06T16:00:00Z")
-      start([])
-      sue = with_new_token("sue")
-      cases = listed(sue, "all")
-      expect cases.size == 4
-      for i, case in cases {
-        (shown, history) = shown_with_pasted_addresses[i]
-        expect tree(sue.get(case).body) == tree(shown)
-        expect sue.get("{case}/history").body == history
-      }
+  with_older_data(files_with_pasted_addresses, "2027-01-06T16:00:00Z", (sue, _) => {
+    cases = listed(sue, "all")
+    expect cases.size == 4
+    for i, case in cases {
+      (shown, history) = shown_with_pasted_addresses[i]
+      expect tree(sue.get(case).body) == tree(shown)
+      expect sue.get("{case}/history").body == history
+    }
 
-      expect sue.get("{cases[3]}/certificate").body
-        == `{"case_id":"0664684e322348b8cceb5aee46ee320e","owner_id":"olga","address":"1 Elm St","description":"The fire escape is loose.","severity":"hazardous","cited_on":"2027-01-07","repair":1,"verified_by":"ian","issued_on":"2027-01-06"}`
-      expect_found(look_up(sue, "12 Ash Rd"), cases[..2], 2)
-      expect_found(look_up(sue, "1 2 Ash Rd"), [], 0)
-      expect_found(look_up(sue, "\u{200e}"), [cases[2]], 1)
-    },
-  )
+    expect sue.get("{cases[3]}/certificate").body
+      == `{"case_id":"0664684e322348b8cceb5aee46ee320e","owner_id":"olga","address":"1 Elm St","description":"The fire escape is loose.","severity":"hazardous","cited_on":"2027-01-07","repair":1,"verified_by":"ian","issued_on":"2027-01-06"}`
+    expect_found(look_up(sue, "12 Ash Rd"), cases[..2], 2)
+    expect_found(look_up(sue, "1 2 Ash Rd"), [], 0)
+    expect_found(look_up(sue, "\u{200e}"), [cases[2]], 1)
+  })
 }
