@@ -77,23 +77,6 @@ test "a certificate and its case say what's on record" with scenarios {
   })
 }
 
-test "a certified case takes no more steps" with scenarios {
-  with_server(() => {
-    office = open_office()
-    case = office.new_case()
-    expect upload(office.olga, case).status() == 201
-    expect verify(office.sue, case).status() == 201
-    replies = [
-      extend(office.sue, case, 1),
-      upload(office.olga, case),
-      reject(office.ian, case),
-      verify(office.ian, case),
-    ]
-
-    expect replies.all(reply => reply.text_at("error") == "already_certified")
-  })
-}
-
 // ## Independence
 
 test "nobody who granted any of a case's extensions verifies it, not even a supervisor"

@@ -1,4 +1,4 @@
-// Withdrawing a case.
+// Withdrawing a case, and the steps that any closed case refuses.
 import tasks
 import server/scenarios { day, wait }
 import ./helpers {
@@ -53,19 +53,25 @@ test "only a supervisor who neither cited nor extended a case withdraws it" with
 
 test "a closed case takes no more steps, and says so before any other refusal" with scenarios {
   ending = each("certified", "withdrawn")
+  days_later = each(0, 60)
   with_server(() => {
     office = open_office()
-    (case, sam) = (office.new_case(), add_person("sam", "supervisor"))
-    expect extend(office.sue, case, 20).status() == 201
+    case = office.new_case()
+    (ivy, sam) = (add_person("ivy", "inspector"), add_person("sam", "supervisor"))
+    expect extend(office.sue, case, 19).status() == 201
     expect upload(office.olga, case).status() == 201
     closed = if ending == "certified" { verify(sam, case) } else { withdraw(sam, case) }
     promote("ian")
-    wait(day * 60)
+    wait(day * days_later)
 
+    // Before it closed, the case would have accepted some of these, and refused the rest.
     replies = [
       extend(sam, case, 1),
+      extend(sam, case, 2),
       upload(office.olga, case),
+      reject(ivy, case),
       reject(sam, case, 2),
+      verify(ivy, case),
       verify(office.sue, case),
       appeal(office.olga, case),
       retract(office.olga, case),
