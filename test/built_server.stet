@@ -9,19 +9,24 @@ pub const administrator_token = "a-token-for-this-script-alone"
 
 data Added is Json { token: Text }
 
+pub fn program() -> Command { settings.program("PROGRAM") else panic("PROGRAM isn't set") }
+
+pub fn required_settings() -> List<exec.Variable> {
+  [
+    exec.Variable { name: "ADMIN_TOKEN", value: administrator_token },
+    exec.Variable { name: "TIME_ZONE", value: "UTC" },
+  ]
+}
+
 // Starts the server, and waits until it says that it's ready.
 pub fn start() -> exec.Child {
-  program = settings.program("PROGRAM") else panic("PROGRAM isn't set")
   options = exec.Start {
     output: :pipe,
-    env: [
-      exec.Variable { name: "ADMIN_TOKEN", value: administrator_token },
-      exec.Variable { name: "TIME_ZONE", value: "UTC" },
-    ],
+    env: required_settings(),
     overrides: exec.any_environment(),
   }
 
-  :started(server) = exec.start(program, options) else panic("the server didn't start")
+  :started(server) = exec.start(program(), options) else panic("the server didn't start")
   if Exec.stream(server, :output)?.next() is none { panic("the server didn't start") }
   server
 }

@@ -4,7 +4,7 @@
 // This is a script because a scene has neither the runtime's settings nor a machine's addresses.
 import exec
 import io
-import settings
+import ./built_server { program, required_settings }
 
 // Each has a setting, its value, the exit code, and what standard error has to say.
 const mistakes: List<(Setting, Str, Int, Str)> = [
@@ -28,16 +28,11 @@ const mistakes: List<(Setting, Str, Int, Str)> = [
 ]
 
 fn start_with(name: Setting, value: Str) -> exec.RunResult {
-  program = settings.program("PROGRAM") else panic("PROGRAM isn't set")
-  var env: List<exec.Variable> = [
-    exec.Variable { name: "ADMIN_TOKEN", value: "a-token-for-this-script-alone" },
-    exec.Variable { name: "TIME_ZONE", value: "UTC" },
-    exec.Variable { name: "DATA", value: "records" },
-  ]
-
+  var env = required_settings()
+  env.push(exec.Variable { name: "DATA", value: "records" })
   env.retain(variable => variable.name != name)
   env.push(exec.Variable { name, value })
-  exec.run(program, exec.Start { env, overrides: exec.any_environment() }, timeout: 30s)
+  exec.run(program(), exec.Start { env, overrides: exec.any_environment() }, timeout: 30s)
 }
 
 fn main() -> u8 {
