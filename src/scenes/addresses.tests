@@ -2,9 +2,9 @@
 import tasks
 import server/scenarios { power_loss, start }
 import ./helpers {
-  add_person, administrator, appeal, citations, cite_at, expect_found, extend, list_names,
-  list_path, listed, look_up, Office, open_office, paths_in, terms, upload, verify, with_server,
-  with_stopped_server, withdraw,
+  add_person, administrator, appeal, citations, cite_at, expect_found, extend, fields_in,
+  list_names, list_path, listed, look_up, Office, open_office, paths_in, terms, upload, verify,
+  with_server, with_stopped_server, withdraw,
 }
 
 // ## Ways of typing an address
@@ -155,9 +155,8 @@ test "a count agrees with its list while others cite and withdraw there" with sc
       else => look_up(office.sue, "1 Elm St")
     }))
 
-    page = replies[3]
-    statuses = List.filled_by(page.int_at("cases.size"), i => page.text_at("cases.{i}.status"))
-    expect page.int_at("citations_at_address") == statuses.count(status => status != "withdrawn")
+    statuses = fields_in(replies[3], "status")
+    expect replies[3].int_at("citations_at_address") == statuses.count(it => it != "withdrawn")
     expect citations(office.sue, "1 Elm St") == 2
   })
 }

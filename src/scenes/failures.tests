@@ -1,9 +1,9 @@
 // Crashes, lost replies and retries.
 import tasks
-import server/scenarios { power_loss, start }
+import server/scenarios { as_user, power_loss, start }
 import ./helpers {
-  appeal, events_of, expect_error, extend, listed, open_office, revoke, upload, verify, with_server,
-  withdraw,
+  administrator, appeal, cite_at, events_of, expect_error, extend, listed, new_person, open_office,
+  path_of, revoke, upload, verify, with_server, with_server_at, withdraw,
 }
 
 test "whatever fails, an acknowledged extension is kept and a retry doesn't grant it twice"
@@ -68,5 +68,24 @@ test "extensions, certificates and revocations outlast a power failure" with sce
     expect_error(verify(office.sue, extended), 403, "not_independent")
     expect listed(office.olga, "certified") == [certified]
     expect office.otto.get("/me").status() == 401
+  })
+}
+
+test "a retry gets the first reply, unless that had a token or the request differs" with scenarios {
+  with_server_at("2027-01-06T12:00:00Z", () => {
+    office = open_office()
+    adder = administrator().with_header("idempotency-key", "add-ivy")
+    added = adder.post("/people", new_person("ivy", "inspector"))
+    expect added.status() == 201
+    repeated = adder.post("/people", new_person("ivy", "inspector"))
+    expect_error(repeated, 409, "already_done")
+    expect not repeated.contains(`"token"`) and not repeated.contains(added.text_at("token"))
+    expect as_user("ivy").with_login(added).get("/me").text_at("id") == "ivy"
+
+    ian = office.ian.with_header("idempotency-key", "cite-olga")
+    (cited, retried) = (cite_at(ian, "olga", "1 Elm St"), cite_at(ian, "olga", "1 Elm St"))
+    expect cited.status() == 201 and retried.status() == 201 and retried.body == cited.body
+    expect_error(cite_at(ian, "olga", "2 Elm St"), 409, "key_reused")
+    expect listed(office.sue, "all") == [path_of(cited)]
   })
 }

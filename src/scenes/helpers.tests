@@ -3,7 +3,7 @@
 import json
 import time
 import server/scenarios {
-  as_user, becomes_true, day, move_clock, Reply, start_command, TestClient, wait,
+  as_user, becomes_true, day, move_clock, Reply, start, start_command, TestClient, wait,
 }
 import ../main
 
@@ -18,6 +18,22 @@ pub fn with_server_in(zone: Str, scene: fn()) {
     main.main,
     settings: ["ADMIN_TOKEN={administrator_token}", "TIME_ZONE={zone}"],
     scene,
+  )
+}
+
+// Starts the server in UTC at the time `now`, on a disk that has these files.
+pub fn with_server_at(now: Str, files: [(Str, [u8])] = [], scene: fn()) {
+  environment = ["ADMIN_TOKEN={administrator_token}", "TIME_ZONE=UTC"]
+  scenarios.run(
+    main.main,
+    autostart: false,
+    settings: environment.map(it => it[..]),
+    files: files,
+    () => {
+      set_clock(now)
+      start([])
+      scene()
+    },
   )
 }
 
@@ -223,9 +239,12 @@ pub fn list_path(show: Str, typed: Str?) -> Text {
   }
 }
 
-pub fn paths_in(page: Reply) -> List<Text> {
-  List.filled_by(page.int_at("cases.size"), i => case_path(page.text_at("cases.{i}.id")))
+// One field of each case on a page.
+pub fn fields_in(page: Reply, field: Str) -> List<Text> {
+  List.filled_by(page.int_at("cases.size"), i => page.text_at("cases.{i}.{field}"))
 }
+
+pub fn paths_in(page: Reply) -> List<Text> { fields_in(page, "id").map(id => case_path(id)) }
 
 // Returns the paths of the cases in a list, which it reads two at a time.
 pub fn listed(by: TestClient, show: Str, typed: Str? = none) -> List<Text> {

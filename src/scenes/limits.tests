@@ -1,7 +1,10 @@
 // The limits on texts, names and pages.
 import json
 import server/scenarios { Reply }
-import ./helpers { administrator, new_person, open_office, terms, with_server }
+import ./helpers {
+  add_person, administrator, cite_at, new_person, open_office, path_of, reject, terms, upload,
+  with_server, with_server_at,
+}
 
 // Expects `send` to refuse a blank text and one that's a character too long, and then to accept the
 // longest. Its characters take two bytes each, so a limit that counted bytes would fail.
@@ -93,6 +96,32 @@ test "a page has from 1 to 200 items" with scenarios {
       for (limit, status) in [(0, 400), (1, 200), (200, 200), (201, 400)] {
         expect office.sue.get("{path}?limit={limit}").status() == status
       }
+    }
+  })
+}
+
+test "a page has 50 items unless it's given a limit" with scenarios {
+  with_server_at("2027-01-06T12:00:00Z", () => {
+    expect administrator().put("/severities/hazardous", terms(30, 20)).status() == 200
+    (ian, sue) = (add_person("ian", "inspector"), add_person("sue", "supervisor"))
+    olga = add_person("olga", "owner")
+    cases = List.filled_by(51, _ => path_of(cite_at(ian, "olga", "1 Elm St")))
+    for repair in 1..=25 {
+      expect upload(olga, cases[0]).status() == 201
+      expect reject(ian, cases[0], repair).status() == 201
+    }
+
+    for number in 1..=48 { _ = add_person("owner-{number}", "owner") }
+    for (path, items) in [
+      ("/cases?", "cases"),
+      ("/cases?address=1+Elm+St&", "cases"),
+      ("{cases[0]}/history?", "history"),
+      ("/people?", "people"),
+    ] {
+      first = sue.get(path)
+      second = sue.get("{path}from={first.text_at("next")}")
+      expect first.int_at("{items}.size") == 50 and second.int_at("{items}.size") == 1
+      expect second.json_at("next") == "null"
     }
   })
 }

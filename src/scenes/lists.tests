@@ -1,8 +1,9 @@
 // Lists of cases, and their pages. The scenes on one building's lists are in addresses.tests.
 import json
-import server/scenarios { day, wait }
+import server/scenarios { day, send_sigterm, start, wait }
 import ./helpers {
-  add_person, administrator, extend, listed, open_office, paths_in, upload, verify, with_server,
+  add_person, administrator, extend, fields_in, list_path, listed, Office, open_office, paths_in,
+  upload, verify, wait_until, with_server, with_server_at, withdraw,
 }
 
 test "an owner lists their own cases and staff list all, earliest deadline first" with scenarios {
@@ -76,6 +77,56 @@ test "staff who extend each case as they page through a list extend it once" wit
     expect extended == cases
     for case in cases {
       expect office.olga.get(case).int_at("extension_days_left") == 15
+    }
+  })
+}
+
+test "a case keeps its place through extensions, its closing and a restart" with scenarios {
+  is_owner = each(false, true)
+  typed: Str? = each(none, some("1 Elm St"))
+  with_server_at("2027-01-06T12:00:00Z", () => {
+    office = open_office()
+    Office { ian, sue, olga, otto: _ } = office
+    (reader, path) = (if is_owner { olga } else { sue }, list_path("all", typed))
+    [a, b, c, d] = List.filled_by(4, _ => office.case_at("1 Elm St")) else panic("there are four")
+    expect extend(sue, b, 3).status() == 201
+    first = reader.get("{path}&limit=1")
+    expect paths_in(first) == [a]
+
+    for (case, days) in [(a, 10), (c, 2), (c, 5)] { expect extend(sue, case, days).status() == 201 }
+    expect upload(olga, c).status() == 201 and verify(ian, c).status() == 201
+    expect withdraw(sue, d).status() == 201
+    send_sigterm()
+    start([])
+
+    rest = reader.get("{path}&from={first.text_at("next")}")
+    expect paths_in(rest) == [c, d, b] and rest.json_at("next") == "null"
+    expect fields_in(rest, "status") == ["certified", "withdrawn", "open"]
+    expect fields_in(rest, "deadline") == ["2027-02-12", "2027-02-05", "2027-02-08"]
+    expect paths_in(reader.get(path)) == [d, b, c, a]
+  })
+}
+
+test "an overdue case that's extended keeps its place, unless it's no longer overdue"
+    with scenarios {
+  typed: Str? = each(none, some("1 Elm St"))
+  with_server_at("2027-01-06T12:00:00Z", () => {
+    office = open_office()
+    (sue, path) = (office.sue, list_path("overdue", typed))
+    [a, b, c, d] = List.filled_by(4, _ => office.case_at("1 Elm St")) else panic("there are four")
+    wait_until("2027-02-08T12:00:00Z")
+    first = sue.get("{path}&limit=1")
+    expect paths_in(first) == [a]
+
+    for (case, days) in [(a, 1), (b, 2), (d, 3)] { expect extend(sue, case, days).status() == 201 }
+    rest = sue.get("{path}&limit=2&from={first.text_at("next")}")
+    expect paths_in(rest) == [b, c] and rest.json_at("next") == "null"
+    expect rest.int_at("cases.0.days_overdue") == 1 and rest.int_at("cases.1.days_overdue") == 3
+
+    afresh = sue.get(path)
+    expect paths_in(afresh) == [c, a, b]
+    if typed is not none {
+      for page in [first, rest, afresh] { expect page.int_at("citations_at_address") == 4 }
     }
   })
 }

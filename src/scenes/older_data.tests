@@ -1,26 +1,14 @@
 // Data that earlier releases saved.
 import json
 import server/scenarios { power_loss, start, TestClient }
-import ../main
 import ./helpers {
-  administrator_token, appeal, case_path, events_of, expect_error, expect_found, expect_step,
-  listed, lists_with, look_up, paths_in, set_clock, with_new_token, withdraw,
+  appeal, case_path, events_of, expect_error, expect_found, expect_step, listed, lists_with,
+  look_up, paths_in, with_new_token, with_server_at, withdraw,
 }
 
 // Starts the server on these files at the time `now`, and gives the scene Sue and Olga, signed in.
 fn with_older_data(files: [(Str, [u8])], now: Str, scene: fn(TestClient, TestClient)) {
-  environment = ["ADMIN_TOKEN={administrator_token}", "TIME_ZONE=UTC"]
-  scenarios.run(
-    main.main,
-    autostart: false,
-    settings: environment.map(it => it[..]),
-    files: files,
-    () => {
-      set_clock(now)
-      start([])
-      scene(with_new_token("sue"), with_new_token("olga"))
-    },
-  )
+  with_server_at(now, files, () => scene(with_new_token("sue"), with_new_token("olga")))
 }
 
 // The last release without appeals saved these files on 2027-01-06, and they're unchanged but for

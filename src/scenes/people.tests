@@ -2,8 +2,8 @@
 import tasks
 import server/scenarios { day, wait }
 import ./helpers {
-  add_person, administrator, expect_error, extend, new_person, open_office, promote, revoke,
-  set_role, with_new_token, with_server,
+  add_person, administrator, cite_at, expect_error, extend, new_person, open_office, promote,
+  revoke, set_role, upload, verify, with_new_token, with_server, with_server_at, withdraw,
 }
 
 test "a token signs in its person until it's replaced or revoked" with scenarios {
@@ -91,4 +91,26 @@ test "a token that's revoked while its request is arriving saves nothing" with s
     expect replies[0].text_at("error") == refusal and replies[1].status() == 204
     expect office.olga.get(case).int_at("extensions.size") == 0
   })
+}
+
+test "someone who comes back in another role has its rights, and is still not independent"
+    with scenarios {
+  with_server_at("2027-01-06T12:00:00Z", () => {
+    office = open_office()
+    case = office.case_at("1 Elm St")
+    expect extend(office.sue, case, 5).status() == 201
+    expect upload(office.olga, case).status() == 201
+    for _ in 0..2 { revoke("sue") }
+    expect set_role("sue", "inspector").json_at("can_sign_in") == "false"
+
+    sue = with_new_token("sue")
+    expect office.sue.get("/me").status() == 401
+    expect cite_at(sue, "olga", "1 Elm St").status() == 201
+    expect_error(verify(sue, case), 403, "not_independent")
+    expect_error(withdraw(sue, case), 403, "not_allowed")
+  })
+}
+
+test "the administrator isn't one of the people" with scenarios {
+  with_server(() => { expect administrator().get("/me").status() == 404 })
 }
