@@ -120,3 +120,28 @@ test "older pasted addresses are found, and a certificate from before its citati
     expect_found(look_up(sue, "\u{200e}"), [cases[2]], 1)
   })
 }
+
+// A release saved these files on 2027-01-07, and they too have only lost their padding. Olga has
+// three cases, and the second was extended by 3 days. Sue and Olga each read a first page of one
+// case, and then the first case was extended by 10 days, and the third by 7.
+const files_between_pages = embed "../../test/between_pages/"
+
+test "a `next` that an earlier release gave still keeps each case in its place" with scenarios {
+  with_older_data(files_between_pages, "2027-01-07T12:00:00Z", (sue, olga) => {
+    a = case_path("066472b40b0f684737578676e3946621")
+    b = case_path("066472b40b135085c1ccc06029e0b7eb")
+    c = case_path("066472b40b1b20f73236623e4c182d06")
+
+    // Each `next` was the name of its list, and then this.
+    ending = "066472b40b1f08462eeb0308632f09ff.2027-02-06.066472b40b0f684737578676e3946621"
+    for (reader, query, list_name) in [
+      (sue, "show=all", ".all"),
+      (sue, "show=open&address=1+Elm+St", ".open-3120656c6d207374"),
+      (olga, "show=all", "olga.all"),
+      (olga, "show=open&address=1+Elm+St", "olga.open-3120656c6d207374"),
+    ] {
+      expect paths_in(reader.get("/cases?{query}&from={list_name}.{ending}")) == [c, b]
+      expect paths_in(reader.get("/cases?{query}")) == [b, c, a]
+    }
+  })
+}

@@ -1,0 +1,2 @@
+
+3291832470 5115 14 2 2618
