@@ -40,11 +40,14 @@ pub fn Selection.parts(self) -> List<Selection> {
 // In place of an owner's id, this stands for all of them. No id is empty.
 pub const every_owner = ""
 
+// An owner, the name of one of `Selection.parts`, a deadline and the case's id.
+pub type ListKey = (Text, Text, Date, Text)
+
 pub data CaseIndexes {
-  // A key is an owner, the name of one of `Selection.parts`, the deadline and the case's id.
-  listed: store.Index<(Text, Text, Date, Text)>,
-  // The same, for each deadline that the case had before an extension.
-  formerly_listed: store.Index<(Text, Text, Date, Text)>,
+  // This has a case under its current deadline.
+  listed: store.Index<ListKey>,
+  // This has it under each deadline that it had before an extension.
+  formerly_listed: store.Index<ListKey>,
   // A key is an `address.key`, the owner, the Status's name and the deadline. A building has few
   // cases, so each has just one key, which takes far less memory than one for every list.
   at_address: store.Index<(Text, Text, Text, Date)>,
@@ -56,7 +59,7 @@ pub CaseIndexes is store.Indexes<Text, Private<Case>> {
     (deadline, parts) = (case.deadline, parts_with(case))
     for owner_id in [stored.owner[..], every_owner] {
       for part in parts {
-        var key: (Text, Text, Date, Text) = (owner_id, part.name, copy deadline, id)
+        var key: ListKey = (owner_id, part.name, copy deadline, id)
         @listed.add(key)
         for extension in reverse case.extensions {
           key.2 = violation.days_after(key.2, -extension.days)
