@@ -8,6 +8,10 @@ import ./person { Role }
 import ./state { administrator_role, State }
 import ./violation { Case }
 
+// A handler that takes this is for the administrator alone. The server library calls its privileged
+// caller Staff, but the office's staff, its inspectors and supervisors, aren't that.
+pub type Administrator = http.Staff<Text>
+
 // Who is asking. The administrator isn't one of the office's people, and so has no `role`.
 pub check Viewer { pub readonly id: Text, role: Role?, is_administrator: Bool }
 

@@ -8,7 +8,7 @@ import ./access
 import ./calendar
 import ./case_list { CasesPage }
 import ./listing { Selection }
-import ./paging { PageSize, PageWanted }
+import ./paging { default_page_size, PageSize, PageWanted }
 import ./state { database, State }
 import ./views { CaseView, CertificateView, EntryView }
 import ./violation { Address, Case, Citation, Statement }
@@ -62,7 +62,7 @@ data CasesWanted {
   address: Address?,
   show: Selection = :all,
   from: Text = "",
-  limit: PageSize = 50,
+  limit: PageSize = default_page_size,
 }
 
 // An empty address gets 400, and not every case.

@@ -77,7 +77,7 @@ fn main() {
   office_calendar = calendar.from_settings()
   http_config = http.Config {
     max_body: 131_072,  // The longest citation fits, even with every character escaped.
-    staff_role: administrator_role,
+    staff_role: administrator_role,  // This is who `access.Administrator` admits.
     logged_params: ["id", "name", "repair"],
   }
 

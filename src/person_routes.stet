@@ -3,9 +3,9 @@ import codec
 import error
 import json { Json }
 import server/auth
-import server/http { Request, Response, SignedIn, Staff }
+import server/http { Request, Response, SignedIn }
 import server/verbs { Verbs }
-import ./access
+import ./access { Administrator }
 import ./paging { PageWanted }
 import ./person { Person, PersonId, PersonName, Role }
 import ./state { database, State }
@@ -47,7 +47,7 @@ fn list(caller: SignedIn<Text>, request: Request, wanted: PageWanted) -> PeopleP
 
 data NewPerson is Json { id: PersonId, name: PersonName, role: Role }
 
-fn add(caller: Staff<Text>, request: Request, new: NewPerson) -> Response {
+fn add(caller: Administrator, request: Request, new: NewPerson) -> Response {
   database.write(request, caller, (state, _) => {
     if state.people.has(new.id) {
       fail error.conflict("somebody has that id", code: "id_taken")
@@ -63,7 +63,7 @@ fn add(caller: Staff<Text>, request: Request, new: NewPerson) -> Response {
 data NewRole is Json { role: Role }
 
 // A promotion keeps the person's id, so their extensions still bar them from verifying those cases.
-fn change_role(caller: Staff<Text>, request: Request, id: Str, new: NewRole) -> Response {
+fn change_role(caller: Administrator, request: Request, id: Str, new: NewRole) -> Response {
   database.write(request, caller, (state, _) => {
     var person = error.found(state.people.get(id))
     if new.role.is_staff != person.role.is_staff {
@@ -76,7 +76,7 @@ fn change_role(caller: Staff<Text>, request: Request, id: Str, new: NewRole) -> 
   })
 }
 
-fn replace_token(caller: Staff<Text>, request: Request, id: Str) -> Response {
+fn replace_token(caller: Administrator, request: Request, id: Str) -> Response {
   database.write(request, caller, (state, _) => {
     token = auth.new_token()
     person = set_token_hash(edit state, id, codec.hex(token.hash))
@@ -84,7 +84,7 @@ fn replace_token(caller: Staff<Text>, request: Request, id: Str) -> Response {
   })
 }
 
-fn revoke_token(caller: Staff<Text>, request: Request, id: Str) -> Response {
+fn revoke_token(caller: Administrator, request: Request, id: Str) -> Response {
   database.write(request, caller, (state, tx) => {
     tx.allow_when_full()  // A stolen token has to be stopped even when the disk is full.
     _ = set_token_hash(edit state, id, none)

@@ -1,8 +1,9 @@
 // The routes for the office's table of severities.
 import error
 import json { Json }
-import server/http { Request, Response, SignedIn, Staff }
+import server/http { Request, Response, SignedIn }
 import server/verbs { Verbs }
+import ./access { Administrator }
 import ./severity { Days, SeverityName, Terms }
 import ./state { database }
 
@@ -41,7 +42,11 @@ fn list(_: SignedIn<Text>, request: Request) -> SeverityList {
   })
 }
 
-fn set(caller: Staff<Text>, request: Request, name: SeverityName, new: NewTerms) -> Response {
+// What a new severity gets if its appeal days are left out. This isn't the default in Terms, which
+// is for older data, and would have to stay at 30 even if this changed.
+const new_severity_appeal_days = 30
+
+fn set(caller: Administrator, request: Request, name: SeverityName, new: NewTerms) -> Response {
   database.write(request, caller, (state, _) => {
     // The table takes the numbers that were sent, and no number that wasn't sent changes.
     claim if succeeds {
@@ -59,7 +64,9 @@ fn set(caller: Staff<Text>, request: Request, name: SeverityName, new: NewTerms)
     terms = Terms {
       correction_days: new.correction_days,
       extension_cap_days: new.extension_cap_days,
-      appeal_days: new.appeal_days else state.severities.get(name)?.appeal_days else 30,
+      appeal_days: new.appeal_days
+        else state.severities.get(name)?.appeal_days
+        else new_severity_appeal_days,
     }
 
     state.severities.put(name, terms)
@@ -67,7 +74,7 @@ fn set(caller: Staff<Text>, request: Request, name: SeverityName, new: NewTerms)
   })
 }
 
-fn remove(caller: Staff<Text>, request: Request, name: SeverityName) -> Response {
+fn remove(caller: Administrator, request: Request, name: SeverityName) -> Response {
   database.write(request, caller, (state, _) => {
     if not state.severities.has(name) { fail error.not_found() }
     state.severities.remove(name)
