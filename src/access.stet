@@ -3,7 +3,7 @@ import error
 import server/http
 import server/private_rows { Private }
 import server/saved_state { Tx }
-import ./listing
+import ./case_indexes
 import ./person { Role }
 import ./state { administrator_role, State }
 import ./violation { Case }
@@ -66,9 +66,10 @@ pub fn Viewer.permit(self, action: Action) {
 
 // Whose cases the viewer's lists are drawn from.
 pub fn Viewer.listed_owner(self) -> Text {
-  claim result == if @role is some(:inspector | :supervisor) { listing.every_owner } else { @id }
+  claim result
+    == if @role is some(:inspector | :supervisor) { case_indexes.every_owner } else { @id }
 
-  if may(@role, @is_administrator, :see_every_case) { listing.every_owner } else { @id }
+  if may(@role, @is_administrator, :see_every_case) { case_indexes.every_owner } else { @id }
 }
 
 // Returns none if the viewer may not see this case, or this entry of a case's history.

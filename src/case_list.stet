@@ -8,7 +8,7 @@ import time { Date }
 import server/store
 import ./access { Viewer }
 import ./address
-import ./listing { CaseIndexes, ListKey, Selection }
+import ./case_indexes { CaseIndexes, ListKey, Selection }
 import ./paging { PageSize }
 import ./state { State }
 import ./views { CaseView }
@@ -201,7 +201,7 @@ fn Reading.page_at_address(self, address_key: Str, limit: PageSize) -> CasesPage
 // An owner gets only their own cases, or the count would tell them that another's exist.
 fn Reading.cases_at(self, address_key: Str) -> List<BuildingCase> {
   var rows = @state.cases.all_by(it => it.at_address).under(address_key)
-  if @owner_id != listing.every_owner { rows = rows.under((address_key, @owner_id)) }
+  if @owner_id != case_indexes.every_owner { rows = rows.under((address_key, @owner_id)) }
   rows.map(row => {
     (_, _, status, deadline) = row.walk_key()
     BuildingCase { id: row.key(), deadline, is_withdrawn: status == Status.withdrawn.name }

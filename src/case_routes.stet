@@ -6,8 +6,8 @@ import server/http { Request, Response, SignedIn }
 import server/verbs { Verbs }
 import ./access
 import ./calendar
+import ./case_indexes { Selection }
 import ./case_list { CasesPage }
-import ./listing { Selection }
 import ./paging { default_page_size, PageSize, PageWanted }
 import ./state { database, State }
 import ./views { CaseView, CertificateView, EntryView }

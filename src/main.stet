@@ -15,8 +15,8 @@ import server/private_rows
 import server/saved_state
 import ./access
 import ./calendar
+import ./case_indexes
 import ./case_routes
-import ./listing
 import ./person_routes
 import ./privacy
 import ./severity_routes
@@ -27,8 +27,8 @@ import ./step_routes
 claim never uses private_rows.read_as except [access.read_row, state.State.rules]
 
 claim never uses private_rows.Private.read_for_index except [
-  listing.CaseIndexes.add_keys,
-  listing.HistoryIndexes.add_keys,
+  case_indexes.CaseIndexes.add_keys,
+  case_indexes.HistoryIndexes.add_keys,
 ]
 
 // Every route goes by the calendar that the office named, and nothing makes another.

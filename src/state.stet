@@ -5,8 +5,8 @@ import server/private_rows { Private }
 import server/saved_state { Tx }
 import server/store
 import ./calendar
+import ./case_indexes { CaseIndexes, HistoryIndexes }
 import ./history { Entry, Event }
-import ./listing { CaseIndexes, HistoryIndexes }
 import ./person { Person, Role }
 import ./severity { Terms }
 import ./violation { Case, Extension }
