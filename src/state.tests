@@ -10,22 +10,24 @@ with settings.Given =
 
 const administrator = "ADMIN_TOKEN"
 
-// Returns the name of the rule that `user_id` would break by making this edit.
-fn broken_rule(user_id: Str, before: State, make_edit: fn(edit State)) -> Text? {
-  role = if user_id == administrator { administrator_role } else { 0 }
-  var after = copy before, tx = saved_state.fake_tx(user_id, Moment.epoch(), role)
-  make_edit(edit after)
-  saved_state.run_rules(before, after, edit tx)
-  tx.broken_rule.map(rule => "{rule.text()}")
-}
-
 const hazardous = Terms { correction_days: 30, extension_cap_days: 20, appeal_days: 10 }
 
-test "only the administrator changes the table of severities" {
-  expect broken_rule(administrator, State {}, state => state.severities.put("a", hazardous)) is none
-  expect broken_rule("sue", State {}, state => state.severities.put("a", hazardous))
-    == "only the administrator changes the table of severities"
+// Every change here is made at midnight in UTC, when it's still the day before in Honolulu.
+const today = time.date(Moment.epoch() - 24h)
+
+fn day(number: Int) -> Date { today.plus_days(number) else panic("that's a date") }
+
+const citation = Citation {
+  owner_id: "olga",
+  address: "1 Elm Street",
+  description: "The fire escape is loose.",
+  severity: "hazardous",
+  terms: hazardous,
+  cited_by: "ian",
+  cited_on: today,
 }
+
+const cited_entry = Entry { at: Moment.epoch(), by: "ian", event: :cited(day(30)) }
 
 fn State.set_role(edit self, id: Str, role: Role) {
   @people.put(id, Person { name: "somebody", role, token_hash: none })
@@ -42,36 +44,14 @@ fn office() -> State {
   state
 }
 
-test "only the administrator changes people" {
-  expect broken_rule(administrator, office(), state => state.set_role("new", :inspector)) is none
-  expect broken_rule("sue", office(), state => state.set_role("new", :inspector))
-    == "only the administrator changes people"
+// Returns the name of the rule that `user_id` would break by making this edit.
+fn broken_rule(user_id: Str, before: State, make_edit: fn(edit State)) -> Text? {
+  role = if user_id == administrator { administrator_role } else { 0 }
+  var after = copy before, tx = saved_state.fake_tx(user_id, Moment.epoch(), role)
+  make_edit(edit after)
+  saved_state.run_rules(before, after, edit tx)
+  tx.broken_rule.map(rule => "{rule.text()}")
 }
-
-test "an owner stays an owner, and staff stay staff" {
-  rule = "an owner stays an owner, and staff stay staff"
-  expect broken_rule(administrator, office(), state => state.set_role("ian", :supervisor)) is none
-  expect broken_rule(administrator, office(), state => state.set_role("ian", :owner)) == rule
-  expect broken_rule(administrator, office(), state => state.set_role("olga", :inspector)) == rule
-  expect broken_rule(administrator, office(), state => state.people.remove("ian")) == rule
-}
-
-// Every change here is made at midnight in UTC, when it's still the day before in Honolulu.
-const today = time.date(Moment.epoch() - 24h)
-
-const citation = Citation {
-  owner_id: "olga",
-  address: "1 Elm Street",
-  description: "The fire escape is loose.",
-  severity: "hazardous",
-  terms: hazardous,
-  cited_by: "ian",
-  cited_on: today,
-}
-
-fn day(number: Int) -> Date { today.plus_days(number) else panic("that's a date") }
-
-const cited_entry = Entry { at: Moment.epoch(), by: "ian", event: :cited(day(30)) }
 
 // Returns the rule that `user_id` would break by replacing the case `was` with `now`, and
 // recording that as `event`.
@@ -92,6 +72,78 @@ fn broken_by_case(
     }
   })
 }
+
+// ## Cases at each step
+
+fn cited_on(date: Date) -> Case { Case(Citation { ..citation, cited_on: date }) }
+
+// Sue cited this one, before she was promoted.
+fn cited_by_sue() -> Case { Case(Citation { ..citation, cited_by: "sue" }) }
+
+fn extended_by(people: [Str]) -> Case {
+  var case = Case(citation)
+  for person in people { case.extend(person, 1) }
+  case
+}
+
+fn repaired(take case: Case) -> Case {
+  case.upload_repair()
+  case
+}
+
+fn after_rejection(take case: Case) -> Case {
+  case.reject(case.repair_count)
+  case
+}
+
+fn verified_by(person: Str, take case: Case) -> Case {
+  case.verify(case.repair_count, person, today)
+  case
+}
+
+fn withdrawn_by(person: Str, take case: Case) -> Case {
+  case.withdraw(person)
+  case
+}
+
+fn appealed(take case: Case) -> Case {
+  case.file_appeal(case.citation.cited_on)
+  case
+}
+
+fn retracted(take case: Case) -> Case {
+  case.retract_appeal()
+  case
+}
+
+fn denied(take case: Case) -> Case {
+  case.deny_appeal("sam")
+  case
+}
+
+// ## Administration
+
+test "only the administrator changes the table of severities" {
+  expect broken_rule(administrator, State {}, state => state.severities.put("a", hazardous)) is none
+  expect broken_rule("sue", State {}, state => state.severities.put("a", hazardous))
+    == "only the administrator changes the table of severities"
+}
+
+test "only the administrator changes people" {
+  expect broken_rule(administrator, office(), state => state.set_role("new", :inspector)) is none
+  expect broken_rule("sue", office(), state => state.set_role("new", :inspector))
+    == "only the administrator changes people"
+}
+
+test "an owner stays an owner, and staff stay staff" {
+  rule = "an owner stays an owner, and staff stay staff"
+  expect broken_rule(administrator, office(), state => state.set_role("ian", :supervisor)) is none
+  expect broken_rule(administrator, office(), state => state.set_role("ian", :owner)) == rule
+  expect broken_rule(administrator, office(), state => state.set_role("olga", :inspector)) == rule
+  expect broken_rule(administrator, office(), state => state.people.remove("ian")) == rule
+}
+
+// ## Citations
 
 test "an inspector cites an owner, on the table's terms" {
   rule = "an inspector cites an owner, on the table's terms"
@@ -114,51 +166,7 @@ test "a case keeps its owner and its citation" {
   expect broken_by_case("sue", Case(citation), Case(citation), "otto") == rule
 }
 
-test "each change to a case is in its history" {
-  expect broken_rule(
-    "ian",
-    office(),
-    state => state.cases.put("1", Private("olga", Case(citation))),
-  ) == "each change to a case is in its history"
-}
-
-test "history is never rewritten" {
-  var before = office()
-  before.history.put(("1", 1), Private("olga", cited_entry))
-  forged = Private("olga", Entry { ..cited_entry, by: "sue" })
-  rule = "history is never rewritten"
-  expect broken_rule("sue", before, state => state.history.put(("1", 1), forged)) == rule
-  expect broken_rule("sue", before, state => state.history.remove(("1", 1))) == rule
-}
-
-// Returns the rule that Ian would break by citing Olga in case "1", and recording it like this.
-fn broken_by_entry(entry: Entry, owner_id: Str = "olga") -> Text? {
-  broken_rule("ian", office(), state => {
-    state.cases.put("1", Private("olga", Case(citation)))
-    state.history.put(("1", 1), Private(owner_id, entry))
-  })
-}
-
-test "a history entry says who really acted, and when" {
-  rule = "a history entry says who really acted, and when"
-  expect broken_by_entry(cited_entry) is none
-  expect broken_by_entry(Entry { ..cited_entry, by: "sue" }) == rule
-  expect broken_by_entry(Entry { ..cited_entry, at: Moment.epoch() + 1s }) == rule
-}
-
-test "a history entry belongs to its case's owner" {
-  rule = "a history entry belongs to its case's owner"
-  expect broken_by_entry(cited_entry, "otto") == rule
-  expect broken_rule("ian", office(), state => {
-    state.history.put(("no such case", 1), Private("olga", cited_entry))
-  }) == rule
-}
-
-fn extended_by(people: [Str]) -> Case {
-  var case = Case(citation)
-  for person in people { case.extend(person, 1) }
-  case
-}
+// ## Extensions and repairs
 
 test "extensions are only added, by staff and in their own name" {
   rule = "extensions are only added, by staff and in their own name"
@@ -175,22 +183,12 @@ test "extensions are only added, by staff and in their own name" {
   expect broken_by_case("ian", none, extended_by(["sue"])) == rule
 }
 
-fn repaired(take case: Case) -> Case {
-  case.upload_repair()
-  case
-}
-
 test "only its owner uploads a case's repair" {
   case = Case(citation)
   expect broken_by_case("olga", case, repaired(case), event: :repair_uploaded(1, "Done.")) is none
   for other in ["otto", "ian", administrator] {
     expect broken_by_case(other, case, repaired(case)) == "only its owner uploads a case's repair"
   }
-}
-
-fn after_rejection(take case: Case) -> Case {
-  case.reject(case.repair_count)
-  case
 }
 
 test "nothing that an owner does closes a case or moves its deadline" {
@@ -203,10 +201,7 @@ test "nothing that an owner does closes a case or moves its deadline" {
   expect broken_by_case("olga", waiting, withdrawn_by("olga", waiting)) == rule
 }
 
-fn verified_by(person: Str, take case: Case) -> Case {
-  case.verify(case.repair_count, person, today)
-  case
-}
+// ## Certificates
 
 test "staff who granted no extension verify an uploaded repair, in their own name" {
   rule = "staff who granted no extension verify an uploaded repair, in their own name"
@@ -249,13 +244,7 @@ test "a certified case never changes" {
     == "a certified case never changes"
 }
 
-fn withdrawn_by(person: Str, take case: Case) -> Case {
-  case.withdraw(person)
-  case
-}
-
-// Sue cited this one, before she was promoted.
-fn cited_by_sue() -> Case { Case(Citation { ..citation, cited_by: "sue" }) }
+// ## Withdrawals
 
 test "only a supervisor who neither cited nor extended a case withdraws it" {
   rule = "only a supervisor who neither cited nor extended a case withdraws it"
@@ -274,22 +263,7 @@ test "a withdrawn case never changes" {
   expect broken_by_case("sue", withdrawn_by("sue", case), case) == "a withdrawn case never changes"
 }
 
-fn appealed(take case: Case) -> Case {
-  case.file_appeal(case.citation.cited_on)
-  case
-}
-
-fn retracted(take case: Case) -> Case {
-  case.retract_appeal()
-  case
-}
-
-fn denied(take case: Case) -> Case {
-  case.deny_appeal("sam")
-  case
-}
-
-fn cited_on(date: Date) -> Case { Case(Citation { ..citation, cited_on: date }) }
+// ## Appeals
 
 test "only its owner appeals a case, once and in time" {
   rule = "only its owner appeals a case, once and in time"
@@ -325,6 +299,48 @@ test "an appeal ends only by its owner's retraction or an independent supervisor
   for other in ["olga", "ian", "sue"] {
     expect broken_by_case(other, pending, denied(pending)) == rule
   }
+}
+
+// ## History
+
+test "each change to a case is in its history" {
+  expect broken_rule(
+    "ian",
+    office(),
+    state => state.cases.put("1", Private("olga", Case(citation))),
+  ) == "each change to a case is in its history"
+}
+
+test "history is never rewritten" {
+  var before = office()
+  before.history.put(("1", 1), Private("olga", cited_entry))
+  forged = Private("olga", Entry { ..cited_entry, by: "sue" })
+  rule = "history is never rewritten"
+  expect broken_rule("sue", before, state => state.history.put(("1", 1), forged)) == rule
+  expect broken_rule("sue", before, state => state.history.remove(("1", 1))) == rule
+}
+
+// Returns the rule that Ian would break by citing Olga in case "1", and recording it like this.
+fn broken_by_entry(entry: Entry, owner_id: Str = "olga") -> Text? {
+  broken_rule("ian", office(), state => {
+    state.cases.put("1", Private("olga", Case(citation)))
+    state.history.put(("1", 1), Private(owner_id, entry))
+  })
+}
+
+test "a history entry says who really acted, and when" {
+  rule = "a history entry says who really acted, and when"
+  expect broken_by_entry(cited_entry) is none
+  expect broken_by_entry(Entry { ..cited_entry, by: "sue" }) == rule
+  expect broken_by_entry(Entry { ..cited_entry, at: Moment.epoch() + 1s }) == rule
+}
+
+test "a history entry belongs to its case's owner" {
+  rule = "a history entry belongs to its case's owner"
+  expect broken_by_entry(cited_entry, "otto") == rule
+  expect broken_rule("ian", office(), state => {
+    state.history.put(("no such case", 1), Private("olga", cited_entry))
+  }) == rule
 }
 
 const agreement = "a new history entry comes next, and says what happened to its case"
