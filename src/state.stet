@@ -71,15 +71,38 @@ pub State is saved_state.Stored {
   }
 
   // These run after every change, whichever route made it. If one is broken, nothing is saved.
-  // Each subject's function is `inline`, so that its rules are proved for every route.
   fn rules(before: State, after: State, edit tx: Tx) {
     // A new table won't compile until it's listed here, which is the time to give it rules.
-    State { severities: _, people: _, cases: _, history: _ } = after
+    State { severities, people, cases: _, history: _ } = after
+
+    // The administrator's rules are here, and those on cases have a function for each subject. Some
+    // have to stay here, since only a function that has a `proved require` of its own passes its
+    // helpers' on, for every route to prove.
+    is_administrator = tx.role >= administrator_role
+    administrator_keeps_table = tx.keeps_rule(
+      "only the administrator changes the table of severities",
+      severities.all_changes(before.severities, (_, _, _) => is_administrator),
+    )
+    proved require administrator_keeps_table
+
+    administrator_keeps_people = tx.keeps_rule(
+      "only the administrator changes people",
+      people.all_changes(before.people, (_, _, _) => is_administrator),
+    )
+    proved require administrator_keeps_people
+
+    // Cases name people by their ids, so an id mustn't pass to someone else.
+    nobody_changes_sides = tx.keeps_rule(
+      "an owner stays an owner, and staff stay staff",
+      people.all_changes(before.people, (_, was, now) => {
+        was is none or now?.role.is_staff == was?.role.is_staff
+      }),
+    )
+    proved require nobody_changes_sides
+
     role = before.role_of(tx.user_id)
     (is_staff, is_supervisor) = (role is some(:inspector | :supervisor), role == :supervisor)
     today = calendar.date_at(tx.now)
-
-    administration_rules(before, after, edit tx)
     citation_rules(before, after, edit tx)
     extension_and_repair_rules(before, after, edit tx, is_staff)
     certificate_rules(before, after, edit tx, is_staff, today)
@@ -89,32 +112,8 @@ pub State is saved_state.Stored {
   }
 }
 
-inline fn administration_rules(before: State, after: State, edit tx: Tx) {
-  is_administrator = tx.role >= administrator_role
-  administrator_keeps_table = tx.keeps_rule(
-    "only the administrator changes the table of severities",
-    after.severities.all_changes(before.severities, (_, _, _) => is_administrator),
-  )
-  proved require administrator_keeps_table
-
-  administrator_keeps_people = tx.keeps_rule(
-    "only the administrator changes people",
-    after.people.all_changes(before.people, (_, _, _) => is_administrator),
-  )
-  proved require administrator_keeps_people
-
-  // Cases name people by their ids, so an id mustn't pass to someone else.
-  nobody_changes_sides = tx.keeps_rule(
-    "an owner stays an owner, and staff stay staff",
-    after.people.all_changes(before.people, (_, was, now) => {
-      was is none or now?.role.is_staff == was?.role.is_staff
-    }),
-  )
-  proved require nobody_changes_sides
-}
-
 // A citation's date is checked along with a certificate's, in `certificate_rules`.
-inline fn citation_rules(before: State, after: State, edit tx: Tx) {
+fn citation_rules(before: State, after: State, edit tx: Tx) {
   inspector_cites = tx.keeps_rule(
     "an inspector cites an owner, on the table's terms",
     after.cases.all_changes(before.cases, (_, was, now) => {
@@ -135,7 +134,7 @@ inline fn citation_rules(before: State, after: State, edit tx: Tx) {
   proved require citation_never_changes
 }
 
-inline fn extension_and_repair_rules(before: State, after: State, edit tx: Tx, is_staff: Bool) {
+fn extension_and_repair_rules(before: State, after: State, edit tx: Tx, is_staff: Bool) {
   staff_add_extensions = tx.keeps_rule(
     "extensions are only added, by staff and in their own name",
     after.cases.all_changes(before.cases, (_, was, now) => {
@@ -169,7 +168,7 @@ inline fn extension_and_repair_rules(before: State, after: State, edit tx: Tx, i
   proved require owner_neither_closes_nor_delays
 }
 
-inline fn certificate_rules(before: State, after: State, edit tx: Tx, is_staff: Bool, today: Date) {
+fn certificate_rules(before: State, after: State, edit tx: Tx, is_staff: Bool, today: Date) {
   verifier_is_independent = tx.keeps_rule(
     "staff who granted no extension verify an uploaded repair, in their own name",
     after.cases.all_changes(before.cases, (_, was, now) => {
@@ -211,7 +210,7 @@ inline fn certificate_rules(before: State, after: State, edit tx: Tx, is_staff: 
   proved require certified_case_never_changes
 }
 
-inline fn withdrawal_rules(before: State, after: State, edit tx: Tx, is_supervisor: Bool) {
+fn withdrawal_rules(before: State, after: State, edit tx: Tx, is_supervisor: Bool) {
   withdrawer_is_independent = tx.keeps_rule(
     "only a supervisor who neither cited nor extended a case withdraws it",
     after.cases.all_changes(before.cases, (_, _, now) => {
@@ -231,7 +230,7 @@ inline fn withdrawal_rules(before: State, after: State, edit tx: Tx, is_supervis
   proved require withdrawn_case_never_changes
 }
 
-inline fn appeal_rules(before: State, after: State, edit tx: Tx, is_supervisor: Bool, today: Date) {
+fn appeal_rules(before: State, after: State, edit tx: Tx, is_supervisor: Bool, today: Date) {
   owner_appeals_once_in_time = tx.keeps_rule(
     "only its owner appeals a case, once and in time",
     after.cases.all_changes(before.cases, (_, was, now) => {
@@ -263,7 +262,7 @@ inline fn appeal_rules(before: State, after: State, edit tx: Tx, is_supervisor: 
   proved require appeal_ends_fairly
 }
 
-inline fn history_rules(before: State, after: State, edit tx: Tx) {
+fn history_rules(before: State, after: State, edit tx: Tx) {
   every_change_is_recorded = tx.keeps_rule(
     "each change to a case is in its history",
     after.cases.all_changes(before.cases, (id, _, _) => {
